@@ -1,0 +1,16 @@
+# Notes
+
+## Open questions
+SPEC.md is a short brief, so these were decided without the owner.
+- **What happens to a caller who asks for more than the limit?** The current is held to the limit, and each reply shows both numbers. A real pack can't do that and would trip. Refusing was ruled out, since the limits move between a poll and the next request.
+- **Who controls the pack when there are several callers?** The one whose request started the precharge. Anyone may poll, open the switches or inject a failure, since there's no sign-in.
+- **Should the pack survive a restart?** It doesn't. The same options always give the same fresh pack.
+
+## Rules that must always hold
+1. The main switch never closes before the voltages on its two sides are close.
+2. Charging is limited by the cell nearest its ceiling, whatever the average says. No cell is ever pushed over its ceiling.
+3. Discharging is limited by the weakest cell. The inverter never pulls a cell under its floor.
+4. Each cell's charge is accounted for exactly, in whole units.
+5. No current flows beyond the published limits, apart from the precharge, and none flows while the switches are open.
+6. Balancing takes charge only from the fullest cells, and never from the emptiest.
+7. Only the caller who connected the pack sets its current, and the switches open when that caller goes away.
