@@ -1,0 +1,33 @@
+// Makes a string of unequal cells. The same seed always gives the same string.
+import random
+import ./cell { Cell, Percent }
+import ./pack { CellCount, Pack }
+
+// Each cell starts within three points of `percent`.
+pub fn build_pack(count: CellCount, percent: Percent, seed: u64) -> Pack {
+  var rng = random.new(seed), cells = List<Cell>()
+  for _ in 0..count {
+    capacity_mah = between(edit rng, 18_000, 22_000)
+    resistance = between(edit rng, 4, 8)
+    own_percent = between(edit rng, max(percent - 3, 0), min(percent + 3, 100))
+    cells.push(Cell(capacity_mah, resistance, own_percent))
+  }
+
+  Pack(cells)
+}
+
+fn between(edit rng: random.Rng, low: Int, high: Int) -> Int { low + rng.below(high - low + 1) }
+
+test "the cells differ, and a seed repeats them" {
+  cells = build_pack(16, 50, 1).cells
+  expect cells == build_pack(16, 50, 1).cells
+  expect cells != build_pack(16, 50, 2).cells
+  expect cells.any(it => it.capacity_mah != cells[0].capacity_mah)
+  expect cells.any(it => it.resistance != cells[0].resistance)
+}
+
+test "any options give a pack" (count: CellCount, percent: Percent, seed: u64) {
+  cells = build_pack(count, percent, seed).cells
+  expect cells.size == count
+  expect cells.all(it => (it.fullness() - percent * 10_000).abs() <= 30_000)
+}

@@ -1,0 +1,33 @@
+import cli
+import net
+import tasks
+import server/listener
+import ./cell { Percent }
+import ./factory
+import ./pack { CellCount }
+import ./state { Shared }
+import ./talk
+
+// Simulates a battery pack for inverter firmware, over a binary TCP protocol.
+data Options is cli.Cli {
+  listen: net.Address,    // where callers connect
+  cells: CellCount = 16,  // how many cells are in the string
+  charge: Percent = 50,   // about how full the cells start, in percent
+  seed: u64 = 1,          // picks how the cells differ
+}
+
+// The exit code is 2 for a bad option, and 1 for any other failure.
+fn main() {
+  options = cli.read<Options>("battery")
+  with Shared = state.new(factory.build_pack(options.cells, options.charge, options.seed)) {
+    has_listened = listener.serve(
+      options.listen.host,
+      options.listen.port,
+      talk.options,
+      port => Console.line("listening on {options.listen.line_with_port(port)}"),
+      connection => talk.handle_connection(edit connection),
+      talk.send_goodbye,
+    )
+    if not has_listened { tasks.quit(1) }
+  }
+}

@@ -1,0 +1,48 @@
+// Handles one connection: it reads each frame, carries out the request, and sends the reply.
+import net
+import shared_state
+import tasks
+import server/listener
+import ./protocol { Refusal, Request }
+import ./state { Shared }
+
+pub const options: listener.Options = listener.Options {
+  shutdown_timeout: 4s,
+  files_per_connection: 0,
+  limits: tasks.Limits { cpu: :per_slice(10s), memory: 1 << 20 },
+}
+
+pub fn handle_connection(edit connection: listener.Connection) {
+  loop {
+    connection.mark_idle()  // A shutdown doesn't wait for a connection that is between requests.
+    reply = answer(read_request(edit connection)) catch Refusal(refusal) {
+      connection.send(protocol.refusal_frame(refusal))
+
+      // The caller may be speaking some other protocol.
+      if refusal is :malformed { return }
+      continue
+    }
+
+    connection.send(reply)
+  }
+}
+
+fn read_request(edit connection: listener.Connection) -> Request {
+  size = connection.read_exact(2).be16(0) else panic("two bytes were read")
+  if size > protocol.max_request_size { fail Refusal.malformed }
+  protocol.parse_request(connection.read_exact(size))
+}
+
+fn answer(request: Request) -> List<u8> {
+  match request {
+    :read_cells => shared_state.read(Shared, shared => protocol.cells_frame(shared.battery))
+  }
+}
+
+// The listener calls this whenever a connection ends, unless handle_connection returned normally.
+pub fn send_goodbye(socket: net.Conn, reason: listener.EndReason) {
+  match reason {
+    :full => _ = Net.write(socket, protocol.refusal_frame(:server_full))
+    :draining | :idle | :too_long | :stopped(_) | :closed | :aborted => {}
+  }
+}
