@@ -1,5 +1,7 @@
 // One lithium-ion cell.
-import ./units { Microcoulombs, Microvolts, Milliohms }
+import ./units { Microcoulombs, Microvolts, Milliamps, Milliohms }
+
+const precharge_floor_voltage = 2_500_000
 
 pub type CapacityMah = Int where 1_000 <= it <= 100_000
 pub type Percent = Int where 0 <= it <= 100
@@ -10,16 +12,18 @@ pub type Fullness = Int where 0 <= it <= 1_000_000
 pub type Cell {
   pub readonly capacity_mah: CapacityMah,
   pub readonly resistance: Milliohms,
+  pub readonly initial_charge: Microcoulombs,
   pub readonly charge: Microcoulombs,
-} where 0 <= charge <= capacity_mah * units.microcoulombs_per_mah
+}
+  where 0 <= charge <= capacity_mah * units.microcoulombs_per_mah
+    and 0 <= initial_charge <= capacity_mah * units.microcoulombs_per_mah
 
 pub fn Cell.new(capacity_mah: CapacityMah, resistance: Milliohms, percent: Percent) -> Cell {
-  Cell {
-    capacity_mah,
-    resistance,
-    charge: capacity_mah * (units.microcoulombs_per_mah / 100) * percent,
-  }
+  charge = capacity_mah * (units.microcoulombs_per_mah / 100) * percent
+  Cell { capacity_mah, resistance, initial_charge: charge, charge }
 }
+
+// ## Readings
 
 pub fn Cell.capacity(self) -> Microcoulombs { @capacity_mah * units.microcoulombs_per_mah }
 
@@ -27,6 +31,14 @@ pub fn Cell.fullness(self) -> Fullness { @charge * 1_000_000 / @capacity() }
 
 // The voltage with no current flowing.
 pub fn Cell.resting_voltage(self) -> Microvolts { resting_voltage_at(@fullness()) }
+
+// The voltage at the terminals while `current` flows through the string.
+pub fn Cell.voltage(self, current: Milliamps) -> Microvolts {
+  @resting_voltage() + current * @resistance
+}
+
+// The net charge that the string must have brought this cell, going by its own books.
+pub fn Cell.accounted_charge(self) -> Microcoulombs { @charge - @initial_charge }
 
 fn resting_voltage_at(fullness: Fullness) -> Microvolts {
   claim 2_800_000 <= result <= 4_200_000
@@ -43,4 +55,26 @@ pub proof fn a_fuller_cell_has_no_lower_voltage(emptier: Fullness, fuller: Fulln
   require emptier <= fuller
 
   claim resting_voltage_at(emptier) <= resting_voltage_at(fuller)
+}
+
+// ## Limits
+
+// The most that the cell may give to a precharge.
+pub fn Cell.precharge_limit(self) -> Milliamps {
+  min((@resting_voltage() - precharge_floor_voltage) / @resistance, @charge / units.tick_ms)
+}
+
+// ## Time
+
+// Whether a tick of this current would leave the cell between empty and full.
+pub spec fn Cell.can_carry(self, current: Int) -> Bool {
+  0 <= @charge + current * units.tick_ms <= @capacity()
+}
+
+pub fn Cell.tick(edit self, current: Milliamps) {
+  proved require @can_carry(current)
+  claim @accounted_charge() == old @accounted_charge() + current * units.tick_ms
+  claim @initial_charge == old @initial_charge
+
+  @charge += current * units.tick_ms
 }

@@ -14,22 +14,74 @@ fn call(connection: Str, request: [u8]) -> List<u8> {
   copy reply[2..]
 }
 
-data Reading { voltage: Int, capacity_mah: Int, resistance: Int, charge: Int }
+type Position = open | precharging | connected
 
+data Status {
+  switches: Position,
+  fault: Int,
+  ticks: Int,
+  voltage: Int,
+  bus_voltage: Int,
+  current: Int,
+  charged: Int,
+  discharged: Int,
+}
+
+data Reading { voltage: Int, capacity_mah: Int, resistance: Int, charge: Int, initial_charge: Int }
+
+fn parse_status(edit fields: cursor.Cursor) -> Status {
+  expect fields.u8() == 0
+  Status {
+    switches: Position.all[fields.u8()],
+    fault: fields.u8(),
+    ticks: Int(fields.be64()),
+    voltage: fields.be32(),
+    bus_voltage: fields.be32(),
+    current: i32.wrap(fields.be32()),
+    charged: Int(fields.be64()),
+    discharged: Int(fields.be64()),
+  }
+}
+
+fn parse_reading(edit fields: cursor.Cursor) -> Reading {
+  Reading {
+    voltage: fields.be32(),
+    capacity_mah: fields.be32(),
+    resistance: fields.be16(),
+    charge: Int(fields.be64()),
+    initial_charge: Int(fields.be64()),
+  }
+}
+
+fn call_for_status(connection: Str, request: [u8]) -> Status {
+  body = call(connection, request)
+  var fields = cursor.new(body)
+  status = parse_status(edit fields)
+  expect fields.is_at_end()
+  status
+}
+
+fn read_status(connection: Str) -> Status { call_for_status(connection, [0x01]) }
+fn connect(connection: Str) -> Status { call_for_status(connection, [0x03]) }
+fn disconnect(connection: Str) -> Status { call_for_status(connection, [0x04]) }
+
+fn advance(connection: Str, ticks: u16) -> Status {
+  call_for_status(connection, concat([[0x10], ticks.be_bytes()]))
+}
+
+// Every poll also checks that the readings add up.
 fn read_cells(connection: Str) -> List<Reading> {
   body = call(connection, [0x02])
   var fields = cursor.new(body), readings = List<Reading>()
-  expect fields.u8() == 0
-  for _ in 0..Int(fields.u8()) {
-    readings.push(Reading {
-      voltage: fields.be32(),
-      capacity_mah: fields.be32(),
-      resistance: fields.be16(),
-      charge: Int(fields.be64()),
-    })
-  }
+  status = parse_status(edit fields)
+  for _ in 0..Int(fields.u8()) { readings.push(parse_reading(edit fields)) }
 
   expect fields.is_at_end()
+  expect readings.sum(it => it.voltage) == status.voltage
+  for it in readings {
+    expect it.charge == it.initial_charge + status.charged - status.discharged
+  }
+
   readings
 }
 
@@ -46,6 +98,24 @@ test "a caller polls the cells" with scenarios {
   })
 }
 
+test "a caller precharges, connects and disconnects" with scenarios {
+  with_server([], () => {
+    start = read_status("a")
+    expect start is Status { switches: :open, fault: 0, ticks: 0, bus_voltage: 0, current: 0, .. }
+
+    begun = connect("a")
+    expect begun.switches is :precharging and -1_220 <= begun.current <= -1_210
+    halfway = advance("a", 100)
+    expect halfway.switches is :precharging and halfway.ticks == 100
+    expect halfway.bus_voltage * 100 / halfway.voltage == 86
+    _ = read_cells("a")
+
+    done = advance("a", 200)
+    expect done.switches is :connected and done.bus_voltage == done.voltage
+    expect disconnect("a") is Status { switches: :open, fault: 0, .. }
+  })
+}
+
 test "a frame may arrive in pieces, or together with the next" with scenarios {
   with_server(["--cells", "1"], () => {
     whole = write_bytes("a", [0, 1, 0x02], 1s).bytes()
@@ -55,7 +125,14 @@ test "a frame may arrive in pieces, or together with the next" with scenarios {
 }
 
 test "a malformed frame closes the connection" with scenarios {
-  frames: List<List<u8>> = [[0, 0], [0, 1, 0xff], [0, 2, 0x02, 0], [0, 17], [0xff, 0xff]]
+  frames: List<List<u8>> = [
+    [0, 0],
+    [0, 1, 0xff],
+    [0, 2, 0x02, 0],
+    [0, 2, 0x10, 0],
+    [0, 17],
+    [0xff, 0xff],
+  ]
   with_server([], () => {
     for index, frame in frames {
       reply = write_bytes("caller-{index}", frame, 1s)

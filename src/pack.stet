@@ -1,11 +1,169 @@
-// A string of cells in series.
+// A string of cells in series, the switches that join it to the inverter, and the inverter's
+// capacitor. Time passes only in `tick`.
 import ./cell { Cell }
+import ./units { Microcoulombs, Microvolts, Milliamps }
 
 const max_cells = 255  // The protocol numbers the cells with one byte.
+
+const precharge_resistance = 50_000  // in milliohms
+const capacitance_millifarads = 10
+const max_precharge_ticks = 5_000 / units.tick_ms
+
+// The gap that's allowed grows with the string's resistance, so the inrush doesn't.
+const max_gap_per_cell = 20_000  // in microvolts
 
 pub type CellCount = Int where 1 <= it <= max_cells
 pub type Cells = List<Cell> where 1 <= it.size <= max_cells
 
-pub type Pack { pub readonly cells: Cells }
+// Why the pack opened its switches by itself.
+pub type Fault = precharge_timeout | weak_cell
 
-pub fn Pack.new(take cells: Cells) -> Pack { Pack { cells } }
+// The main switch is closed only in `connected`.
+pub type Switches = open(fault: Fault?) | precharging(ticks: Size) | connected
+
+pub type Pack {
+  pub readonly cells: Cells,
+  pub readonly switches: Switches = :open(none),
+  pub readonly ticks: Size = 0,
+  pub readonly charged: Microcoulombs = 0,     // All that has flowed into the string.
+  pub readonly discharged: Microcoulombs = 0,  // All that has flowed out of it.
+  capacitor_voltage: Microvolts = 0,           // This isn't used while the main switch is closed.
+}
+  claim @capacitor_voltage >= 0
+
+  // **Accounting.** Each cell holds exactly what it began with, plus what came in, less what left.
+  claim every one in @cells { one.accounted_charge() == @charged - @discharged }
+
+  // **Precharge.** The main switch closes only after a precharge, with its two sides within 20 mV
+  // for each cell.
+  claim every method {
+    if old @switches is not :connected and @switches is :connected {
+      old @switches is :precharging(_)
+        and (@cells.sum(one => one.resting_voltage()) - @capacitor_voltage).abs()
+          <= 20_000 * @cells.size
+    }
+  }
+
+  // Until then, the capacitor gains no more than the cells gave it.
+  claim every method {
+    if old @switches is not :connected {
+      (@capacitor_voltage - old @capacitor_voltage) * capacitance_millifarads
+        <= (@discharged - old @discharged) * 1_000
+    }
+  }
+
+pub fn Pack.new(take cells: Cells) -> Pack {
+  require every one in cells { one.accounted_charge() == 0 }
+
+  Pack { cells }
+}
+
+// ## Readings
+
+// The current through every cell. It's worked out from the cells as they are now, so it's never
+// stale.
+pub fn Pack.current(self) -> Milliamps {
+  claim if @switches is :open(_) { result == 0 }
+  claim every one in @cells { one.can_carry(result) }
+
+  match @switches {
+    :open(_) | :connected => 0
+    :precharging(_) => -(precharge_current(@cells, @capacitor_voltage) else 0)
+  }
+}
+
+// The voltage on the pack's side of the main switch.
+pub fn Pack.voltage(self) -> Microvolts {
+  current = @current()
+  @cells.sum(one => one.voltage(current))
+}
+
+// The voltage on the inverter's side of the main switch.
+pub fn Pack.bus_voltage(self) -> Microvolts {
+  if @switches is :connected { @voltage() } else { @capacitor_voltage }
+}
+
+pub fn Pack.fault(self) -> Fault? {
+  if @switches is :open(fault) { fault } else { none }
+}
+
+// ## Requests
+
+// Starts a precharge, which clears any fault. It does nothing unless the switches are open.
+pub fn Pack.connect(edit self) {
+  if @switches is :open(_) { @switches = :precharging(0) }
+}
+
+// A fault stays on show until the next `connect`.
+pub fn Pack.disconnect(edit self) {
+  claim @switches is :open(_)
+
+  if @switches is not :open(_) { @open(none) }
+}
+
+fn Pack.open(edit self, fault: Fault?) {
+  @capacitor_voltage = @bus_voltage()
+  @switches = :open(fault)
+}
+
+// ## Time
+
+pub fn Pack.tick(edit self) {
+  // The totals follow the current that was on show.
+  claim @charged == old @charged + max(old @current(), 0) * units.tick_ms
+  claim @discharged == old @discharged + max(-(old @current()), 0) * units.tick_ms
+
+  current = @current()
+  flow = current * units.tick_ms
+  for edit one in @cells { one.tick(current) }
+
+  if flow > 0 { @charged += flow } else { @discharged -= flow }
+  @ticks += 1
+
+  match @switches {
+    :open(_) => @capacitor_voltage = drained(@capacitor_voltage)
+    :precharging(ticks) => {
+      @capacitor_voltage = precharged(@capacitor_voltage, -flow)
+      @switches = after_precharging(@cells, @capacitor_voltage, ticks + 1)
+    }
+    :connected => {}
+  }
+}
+
+// ## Precharge
+
+// How far the capacitor is below the string. It uses the resting voltage, since a failing cell's
+// sag would make the gap look smaller than it is.
+fn voltage_gap(cells: Cells, capacitor_voltage: Microvolts) -> Microvolts {
+  cells.sum(one => one.resting_voltage()) - capacitor_voltage
+}
+
+// The current that the resistor lets out of the string, or none if some cell can't supply it. A
+// diode stops it from flowing the other way.
+fn precharge_current(cells: Cells, capacitor_voltage: Microvolts) -> Milliamps? {
+  resistance = precharge_resistance + cells.sum(one => Int(one.resistance))
+  current = max(voltage_gap(cells, capacitor_voltage), 0).ceil_div(resistance)
+  if cells.all(one => current <= one.precharge_limit()) { current } else { none }
+}
+
+fn after_precharging(cells: Cells, capacitor_voltage: Microvolts, ticks: Size) -> Switches {
+  if voltage_gap(cells, capacitor_voltage).abs() <= max_gap_per_cell * cells.size {
+    :connected
+  } else if precharge_current(cells, capacitor_voltage) is none {
+    :open(:weak_cell)
+  } else if ticks >= max_precharge_ticks {
+    :open(:precharge_timeout)
+  } else {
+    :precharging(ticks)
+  }
+}
+
+// The capacitor's voltage after a tick in which the resistor passed it `gained`.
+fn precharged(voltage: Microvolts, gained: Microcoulombs) -> Microvolts {
+  if gained == 0 { return drained(voltage) }
+  voltage + gained * 1_000 / capacitance_millifarads
+}
+
+// The inverter drains its capacitor whenever the pack isn't feeding it, with a time constant of
+// five seconds.
+fn drained(voltage: Microvolts) -> Microvolts { voltage - voltage.ceil_div(5_000 / units.tick_ms) }

@@ -1,10 +1,12 @@
 // The bytes on the wire, which README.md lays out. Every number is big-endian.
 import cursor
-import ./pack { Pack }
+import ./pack { Fault, Pack, Switches }
 
 pub const max_request_size = 16
 
-pub type Request = read_cells
+pub type Request = read_status | read_cells | change(Command)
+
+pub type Command = connect | disconnect | advance(ticks: u16)
 
 pub table Refusal | code: u8 {
   malformed       | 1
@@ -22,23 +24,58 @@ pub fn parse_request(body: [u8]) -> Request fails Refusal {
 
 fn read_request(edit fields: cursor.Cursor) -> Request {
   match fields.u8() {
+    0x01 => :read_status
     0x02 => :read_cells
+    0x03 => :change(:connect)
+    0x04 => :change(:disconnect)
+    0x10 => :change(:advance(fields.be16()))
     else => fail Refusal.malformed
   }
 }
 
 pub fn refusal_frame(refusal: Refusal) -> List<u8> { frame([refusal.code]) }
 
+pub fn status_frame(battery: Pack) -> List<u8> { frame(status(battery)) }
+
+// The readings follow a status, so that a caller sees both as they were at one instant.
 pub fn cells_frame(battery: Pack) -> List<u8> {
-  var body: List<u8> = [ok_code, u8(battery.cells.size)]
-  for each_cell in battery.cells {
-    body.put_be32(u32(each_cell.resting_voltage()))
-    body.put_be32(u32(each_cell.capacity_mah))
-    body.put_be16(u16(each_cell.resistance))
-    body.put_be64(u64(each_cell.charge))
+  var body = status(battery)
+  current = battery.current()
+  body.push(u8(battery.cells.size))
+  for one in battery.cells {
+    body.put_be32(u32(one.voltage(current)))
+    body.put_be32(u32(one.capacity_mah))
+    body.put_be16(u16(one.resistance))
+    body.put_be64(u64(one.charge))
+    body.put_be64(u64(one.initial_charge))
   }
 
   frame(body)
 }
+
+fn status(battery: Pack) -> List<u8> {
+  var body: List<u8> = [ok_code, switches_code(battery.switches), fault_code(battery.fault())]
+  body.put_be64(u64(battery.ticks))
+  body.put_be32(u32(battery.voltage()))
+  body.put_be32(u32(battery.bus_voltage()))
+  body.put_be32(twos_complement(battery.current()))
+  body.put_be64(u64(battery.charged))
+  body.put_be64(u64(battery.discharged))
+  body
+}
+
+table switches_code(switches: Switches) -> u8 {
+  :open(_)        => 0
+  :precharging(_) => 1
+  :connected      => 2
+}
+
+table fault_code(fault: Fault?) -> u8 {
+  none                     => 0
+  some(:precharge_timeout) => 1
+  some(:weak_cell)         => 2
+}
+
+fn twos_complement(number: Int) -> u32 { u32.wrap(i32(number)) }
 
 fn frame(body: [u8]) -> List<u8> { concat([u16(body.size).be_bytes(), body]) }

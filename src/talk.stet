@@ -35,7 +35,12 @@ fn read_request(edit connection: listener.Connection) -> Request {
 
 fn answer(request: Request) -> List<u8> {
   match request {
+    :read_status => shared_state.read(Shared, shared => protocol.status_frame(shared.battery))
     :read_cells => shared_state.read(Shared, shared => protocol.cells_frame(shared.battery))
+    :change(command) => shared_state.change(Shared, (shared, _) => {
+      shared.apply(command)
+      protocol.status_frame(shared.battery)
+    })
   }
 }
 
