@@ -14,3 +14,6 @@ SPEC.md is a short brief, so these were decided without the owner.
 5. No current flows beyond the published limits, apart from the precharge, and none flows while the switches are open.
 6. Balancing takes charge only from the fullest cells, and never from the emptiest.
 7. Only the caller who connected the pack sets its current, and the switches open when that caller goes away.
+
+## Other rules
+- Asking to connect again, as the controller, changes nothing. Nor does a disconnect while the switches are open, so a fault stays on show until the next connect.

@@ -1,7 +1,8 @@
 // These tests run the real main on a simulated network and clock. They write and read the bytes
 // themselves, as README.md lays them out.
 import cursor
-import server/scenarios { checkpoint, send_sigterm, write_bytes }
+import tasks
+import server/scenarios { checkpoint, close, send_sigterm, wait, write_bytes }
 
 fn with_server(options: [Str], scenario: fn()) {
   scenarios.run(main, settings: ["--listen", "127.0.0.1:8090"] + options, scenario)
@@ -113,6 +114,42 @@ test "a caller precharges, connects and disconnects" with scenarios {
     done = advance("a", 200)
     expect done.switches is :connected and done.bus_voltage == done.voltage
     expect disconnect("a") is Status { switches: :open, fault: 0, .. }
+  })
+}
+
+test "of the callers who connect at once, just one gets the pack" with scenarios {
+  with_server([], () => {
+    codes = simulate(only: [], () => tasks.map_index(3, i => call("caller-{i}", [0x03])[0]))
+    expect codes.sorted() == [0, 3, 3]
+  })
+}
+
+test "anyone may open the switches, which frees the pack" with scenarios {
+  with_server([], () => {
+    _ = connect("a")
+    expect call("b", [0x03]) == [3]
+    expect connect("a").switches is :precharging
+    expect disconnect("b").switches is :open
+    expect connect("b").switches is :precharging
+    expect call("a", [0x03]) == [3]
+  })
+}
+
+test "the switches open when the controller goes away, and not when a watcher does" with scenarios {
+  with_server([], () => {
+    _ = connect("inverter")
+    expect advance("watcher", 300).switches is :connected
+    close("watcher")
+    wait(1s)
+    expect read_status("inverter").switches is :connected
+
+    match each(0..3) {
+      0 => close("inverter")
+      1 => _ = write_bytes("inverter", [0xff, 0xff], 1s)
+      else => wait(61s)
+    }
+
+    expect read_status("newcomer").switches is :open
   })
 }
 

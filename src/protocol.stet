@@ -11,6 +11,7 @@ pub type Command = connect | disconnect | advance(ticks: u16)
 pub table Refusal | code: u8 {
   malformed       | 1
   server_full     | 2
+  in_use          | 3
 }
 
 const ok_code: u8 = 0

@@ -1,19 +1,54 @@
-// The state that all connections share. A change runs on a draft, so if it fails or panics, the
-// state stays as it was and the other connections carry on.
+// The state that all connections share, and who may change it. A change runs on a draft, so if it
+// fails or panics, the state stays as it was and the other connections carry on.
 import shared_state { SharedState }
 import ./pack { Pack }
-import ./protocol { Command }
+import ./protocol { Command, Refusal }
 
 pub shared port Shared = SharedState<State>
 
-pub type State { pub readonly battery: Pack }
+// Stands for one TCP connection.
+pub type CallerId = distinct Int
+
+pub type State {
+  pub readonly battery: Pack,
+  callers_seen: Int = 0,
+  connected_by: CallerId? = none,  // Who started the latest precharge.
+}
 
 pub fn new(take battery: Pack) -> SharedState<State> { shared_state.new(State { battery }) }
 
-pub fn State.apply(edit self, command: Command) {
+pub fn State.join(edit self) -> CallerId {
+  @callers_seen += 1
+  CallerId(@callers_seen)
+}
+
+// Nobody is left to obey the limits once the controller has gone.
+pub fn State.leave(edit self, caller: CallerId) {
+  claim if old @controller() == caller {
+    @battery.switches is :open(_)
+  } else {
+    identical(self, old self)
+  }
+
+  if @controller() == caller { @battery.disconnect() }
+}
+
+// The caller who connected the pack controls it until the switches open.
+fn State.controller(self) -> CallerId? {
+  if @battery.switches is :open(_) { none } else { @connected_by }
+}
+
+pub fn State.apply(edit self, caller: CallerId, command: Command) fails Refusal {
+  // Nobody takes control from another caller without the switches opening first.
+  claim if old @controller() is some(owner) { @connected_by == owner }
+
   match command {
-    :connect => @battery.connect()
-    :disconnect => @battery.disconnect()
+    :connect => {
+      if @controller() is some(owner) and owner != caller { fail Refusal.in_use }
+      @connected_by = caller
+      @battery.connect()
+    }
+    :disconnect => @battery.disconnect()  // Anyone may, as with an emergency stop.
     :advance(ticks) => @advance(ticks)
   }
 }

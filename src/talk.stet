@@ -4,7 +4,7 @@ import shared_state
 import tasks
 import server/listener
 import ./protocol { Refusal, Request }
-import ./state { Shared }
+import ./state { CallerId, Shared }
 
 pub const options: listener.Options = listener.Options {
   shutdown_timeout: 4s,
@@ -12,10 +12,18 @@ pub const options: listener.Options = listener.Options {
   limits: tasks.Limits { cpu: :per_slice(10s), memory: 1 << 20 },
 }
 
+// The cleanup runs however the connection ends.
+unique type Session { caller: CallerId } cleanup leave(caller)
+
+fn leave(caller: CallerId) {
+  shared_state.change(Shared, (shared, _) => shared.leave(caller))
+}
+
 pub fn handle_connection(edit connection: listener.Connection) {
+  session = Session { caller: shared_state.change(Shared, (shared, _) => shared.join()) }
   loop {
     connection.mark_idle()  // A shutdown doesn't wait for a connection that is between requests.
-    reply = answer(read_request(edit connection)) catch Refusal(refusal) {
+    reply = answer(session.caller, read_request(edit connection)) catch Refusal(refusal) {
       connection.send(protocol.refusal_frame(refusal))
 
       // The caller may be speaking some other protocol.
@@ -33,12 +41,12 @@ fn read_request(edit connection: listener.Connection) -> Request {
   protocol.parse_request(connection.read_exact(size))
 }
 
-fn answer(request: Request) -> List<u8> {
+fn answer(caller: CallerId, request: Request) -> List<u8> {
   match request {
     :read_status => shared_state.read(Shared, shared => protocol.status_frame(shared.battery))
     :read_cells => shared_state.read(Shared, shared => protocol.cells_frame(shared.battery))
     :change(command) => shared_state.change(Shared, (shared, _) => {
-      shared.apply(command)
+      shared.apply(caller, command)
       protocol.status_frame(shared.battery)
     })
   }
