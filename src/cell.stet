@@ -1,6 +1,10 @@
 // One lithium-ion cell.
 import ./units { Microcoulombs, Microvolts, Milliamps, Milliohms }
 
+const ceiling_voltage = 4_200_000
+const floor_voltage = 3_000_000
+
+// A precharge may use the reserve under the floor, or a flat pack could never reach a charger.
 const precharge_floor_voltage = 2_500_000
 
 pub type CapacityMah = Int where 1_000 <= it <= 100_000
@@ -59,9 +63,45 @@ pub proof fn a_fuller_cell_has_no_lower_voltage(emptier: Fullness, fuller: Fulln
 
 // ## Limits
 
+// The cell is rated to fill in an hour, and to empty in half an hour.
+fn Cell.rated_charge(self) -> Milliamps { @capacity_mah }
+fn Cell.rated_discharge(self) -> Milliamps { 2 * @capacity_mah }
+
+pub spec fn Cell.may_take(self, current: Int) -> Bool {
+  current <= @rated_charge()
+    and @resting_voltage() + current * @resistance <= 4_200_000
+    and @can_carry(current)
+}
+
+pub spec fn Cell.may_give(self, current: Int) -> Bool {
+  current <= @rated_discharge()
+    and @resting_voltage() - current * @resistance >= 3_000_000
+    and @can_carry(-current)
+}
+
+pub fn Cell.charge_limit(self) -> Milliamps {
+  // It's the largest current that the cell may take.
+  claim result >= 0 and @may_take(result) and not @may_take(result + 1)
+
+  by_voltage = (ceiling_voltage - @resting_voltage()) / @resistance
+  by_room = (@capacity() - @charge) / units.tick_ms
+  min(@rated_charge(), min(by_voltage, by_room))
+}
+
+pub fn Cell.discharge_limit(self) -> Milliamps {
+  // It's the largest current that the cell may give, or 0 if the cell is under its floor.
+  claim result >= 0 and (result == 0 or @may_give(result)) and not @may_give(result + 1)
+
+  @supply_limit(floor_voltage)
+}
+
 // The most that the cell may give to a precharge.
-pub fn Cell.precharge_limit(self) -> Milliamps {
-  min((@resting_voltage() - precharge_floor_voltage) / @resistance, @charge / units.tick_ms)
+pub fn Cell.precharge_limit(self) -> Milliamps { @supply_limit(precharge_floor_voltage) }
+
+fn Cell.supply_limit(self, floor: Microvolts) -> Milliamps {
+  by_voltage = max(@resting_voltage() - floor, 0) / @resistance
+  by_charge = @charge / units.tick_ms
+  min(@rated_discharge(), min(by_voltage, by_charge))
 }
 
 // ## Time

@@ -7,3 +7,13 @@ test "charge is counted in microcoulombs" {
   expect Cell(1_000, 5, 50).charge == 1_800_000_000
   expect Cell(100_000, 5, 100).fullness() == 1_000_000
 }
+
+test "the charge limit tapers to nothing at the ceiling" {
+  limits = [0, 90, 95, 99, 100].map(percent => Cell(20_000, 5, percent).charge_limit())
+  expect limits == [20_000, 20_000, 10_000, 2_000, 0]
+}
+
+test "the discharge limit tapers to nothing at the floor" {
+  limits = [100, 4, 3, 2, 0].map(percent => Cell(20_000, 5, percent).discharge_limit())
+  expect limits == [40_000, 40_000, 20_000, 0, 0]
+}

@@ -24,6 +24,9 @@ data Status {
   voltage: Int,
   bus_voltage: Int,
   current: Int,
+  requested: Int,
+  charge_limit: Int,
+  discharge_limit: Int,
   charged: Int,
   discharged: Int,
 }
@@ -39,6 +42,9 @@ fn parse_status(edit fields: cursor.Cursor) -> Status {
     voltage: fields.be32(),
     bus_voltage: fields.be32(),
     current: i32.wrap(fields.be32()),
+    requested: i32.wrap(fields.be32()),
+    charge_limit: fields.be32(),
+    discharge_limit: fields.be32(),
     charged: Int(fields.be64()),
     discharged: Int(fields.be64()),
   }
@@ -65,6 +71,12 @@ fn call_for_status(connection: Str, request: [u8]) -> Status {
 fn read_status(connection: Str) -> Status { call_for_status(connection, [0x01]) }
 fn connect(connection: Str) -> Status { call_for_status(connection, [0x03]) }
 fn disconnect(connection: Str) -> Status { call_for_status(connection, [0x04]) }
+
+fn current_request(milliamps: i32) -> List<u8> { concat([[0x05], u32.wrap(milliamps).be_bytes()]) }
+
+fn request_current(connection: Str, milliamps: i32) -> Status {
+  call_for_status(connection, current_request(milliamps))
+}
 
 fn advance(connection: Str, ticks: u16) -> Status {
   call_for_status(connection, concat([[0x10], ticks.be_bytes()]))
@@ -114,6 +126,49 @@ test "a caller precharges, connects and disconnects" with scenarios {
     done = advance("a", 200)
     expect done.switches is :connected and done.bus_voltage == done.voltage
     expect disconnect("a") is Status { switches: :open, fault: 0, .. }
+  })
+}
+
+test "a caller draws and supplies current, and is held to the limits" with scenarios {
+  with_server([], () => {
+    _ = connect("a")
+    ready = advance("a", 300)
+    smallest = read_cells("a").map(it => it.capacity_mah).min() else panic("there are cells")
+    expect ready.charge_limit == smallest and ready.discharge_limit == 2 * smallest
+
+    drawing = request_current("a", -10_000)
+    expect drawing.current == -10_000 and drawing.voltage < ready.voltage
+    expect advance("a", 100).discharged == ready.discharged + 10_000_000
+
+    greedy = request_current("a", 500_000)
+    expect greedy.requested == 500_000 and greedy.current == smallest
+    expect advance("a", 100).charged == smallest * 1_000
+    _ = read_cells("a")
+
+    expect disconnect("a") is Status { current: 0, requested: 0, charge_limit: 0, .. }
+  })
+}
+
+test "only the controller sets the current, and only once it's connected" with scenarios {
+  with_server([], () => {
+    expect call("a", current_request(-1)) == [4]
+    _ = connect("a")
+    expect call("a", current_request(-1)) == [4]
+    _ = advance("a", 300)
+    expect call("b", current_request(-1)) == [3]
+    expect read_status("a").current == 0
+  })
+}
+
+test "an emergency stop wins a race with a request for current" with scenarios {
+  with_server([], () => {
+    _ = connect("a")
+    _ = advance("a", 300)
+    _ = simulate(
+      only: [],
+      () => tasks.all(() => call("a", current_request(-9)), () => disconnect("b")),
+    )
+    expect read_status("a") is Status { switches: :open, current: 0, requested: 0, .. }
   })
 }
 

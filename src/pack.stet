@@ -19,7 +19,7 @@ pub type Cells = List<Cell> where 1 <= it.size <= max_cells
 pub type Fault = precharge_timeout | weak_cell
 
 // The main switch is closed only in `connected`.
-pub type Switches = open(fault: Fault?) | precharging(ticks: Size) | connected
+pub type Switches = open(fault: Fault?) | precharging(ticks: Size) | connected(requested: i32)
 
 pub type Pack {
   pub readonly cells: Cells,
@@ -37,7 +37,7 @@ pub type Pack {
   // **Precharge.** The main switch closes only after a precharge, with its two sides within 20 mV
   // for each cell.
   claim every method {
-    if old @switches is not :connected and @switches is :connected {
+    if old @switches is not :connected(_) and @switches is :connected(_) {
       old @switches is :precharging(_)
         and (@cells.sum(one => one.resting_voltage()) - @capacitor_voltage).abs()
           <= 20_000 * @cells.size
@@ -46,7 +46,7 @@ pub type Pack {
 
   // Until then, the capacitor gains no more than the cells gave it.
   claim every method {
-    if old @switches is not :connected {
+    if old @switches is not :connected(_) {
       (@capacitor_voltage - old @capacitor_voltage) * capacitance_millifarads
         <= (@discharged - old @discharged) * 1_000
     }
@@ -64,11 +64,24 @@ pub fn Pack.new(take cells: Cells) -> Pack {
 // stale.
 pub fn Pack.current(self) -> Milliamps {
   claim if @switches is :open(_) { result == 0 }
-  claim every one in @cells { one.can_carry(result) }
+
+  // **Obedience.** The inverter gets what it asked for, or else the limit.
+  claim if @switches is :connected(requested) {
+    result == max(-@discharge_limit(), min(Int(requested), @charge_limit()))
+  }
+
+  // **No harm.** Whatever is asked, no cell goes over 4.2 V, or past full or empty. Nor is one
+  // pulled under 3 V by the inverter, or under 2.5 V by a precharge.
+  claim every one in @cells { one.voltage(result) <= 4_200_000 and one.can_carry(result) }
+  claim every one in @cells { one.voltage(result) >= 2_500_000 }
+  claim if @switches is :connected(_) and result < 0 {
+    every one in @cells { one.voltage(result) >= 3_000_000 }
+  }
 
   match @switches {
-    :open(_) | :connected => 0
+    :open(_) => 0
     :precharging(_) => -(precharge_current(@cells, @capacitor_voltage) else 0)
+    :connected(requested) => Int(requested).clamp(-@discharge_limit(), @charge_limit())
   }
 }
 
@@ -80,11 +93,45 @@ pub fn Pack.voltage(self) -> Microvolts {
 
 // The voltage on the inverter's side of the main switch.
 pub fn Pack.bus_voltage(self) -> Microvolts {
-  if @switches is :connected { @voltage() } else { @capacitor_voltage }
+  if @switches is :connected(_) { @voltage() } else { @capacitor_voltage }
 }
 
 pub fn Pack.fault(self) -> Fault? {
   if @switches is :open(fault) { fault } else { none }
+}
+
+pub fn Pack.requested_current(self) -> i32 {
+  if @switches is :connected(requested) { requested } else { 0 }
+}
+
+// ## Limits
+
+pub fn Pack.charge_limit(self) -> Milliamps {
+  // **Charging.** The limit suits every cell, and it's the limit of one of them.
+  claim result >= 0 and every one in @cells { result <= one.charge_limit() }
+  claim if @switches is :connected(_) {
+    any one in @cells { result == one.charge_limit() }
+  } else {
+    result == 0
+  }
+
+  if @switches is :connected(_) { lowest(@cells, one => one.charge_limit()) } else { 0 }
+}
+
+pub fn Pack.discharge_limit(self) -> Milliamps {
+  // **Discharging.** The limit suits every cell, and it's the limit of one of them.
+  claim result >= 0 and every one in @cells { result <= one.discharge_limit() }
+  claim if @switches is :connected(_) {
+    any one in @cells { result == one.discharge_limit() }
+  } else {
+    result == 0
+  }
+
+  if @switches is :connected(_) { lowest(@cells, one => one.discharge_limit()) } else { 0 }
+}
+
+fn lowest(cells: Cells, measure: fn(Cell) -> Int) -> Int {
+  cells.map(one => measure(one)).min() else panic("a string has at least one cell")
 }
 
 // ## Requests
@@ -92,6 +139,13 @@ pub fn Pack.fault(self) -> Fault? {
 // Starts a precharge, which clears any fault. It does nothing unless the switches are open.
 pub fn Pack.connect(edit self) {
   if @switches is :open(_) { @switches = :precharging(0) }
+}
+
+// The request stands until the next one, or until the switches open.
+pub fn Pack.request_current(edit self, requested: i32) {
+  require @switches is :connected(_)
+
+  @switches = :connected(requested)
 }
 
 // A fault stays on show until the next `connect`.
@@ -126,7 +180,7 @@ pub fn Pack.tick(edit self) {
       @capacitor_voltage = precharged(@capacitor_voltage, -flow)
       @switches = after_precharging(@cells, @capacitor_voltage, ticks + 1)
     }
-    :connected => {}
+    :connected(_) => {}
   }
 }
 
@@ -148,7 +202,7 @@ fn precharge_current(cells: Cells, capacitor_voltage: Microvolts) -> Milliamps? 
 
 fn after_precharging(cells: Cells, capacitor_voltage: Microvolts, ticks: Size) -> Switches {
   if voltage_gap(cells, capacitor_voltage).abs() <= max_gap_per_cell * cells.size {
-    :connected
+    :connected(0)
   } else if precharge_current(cells, capacitor_voltage) is none {
     :open(:weak_cell)
   } else if ticks >= max_precharge_ticks {

@@ -6,6 +6,14 @@ fn Pack.run(edit self, time: Duration) {
   for _ in 0..(time.ms() / units.tick_ms) { @tick() }
 }
 
+fn connected_pack(take cells: Cells) -> Pack {
+  var battery = Pack(cells)
+  battery.connect()
+  battery.run(3s)
+  expect battery.switches is :connected(_)
+  battery
+}
+
 // ## Precharge
 
 test "the main switch closes once the capacitor has filled, for a string of any length" {
@@ -21,7 +29,7 @@ test "the main switch closes once the capacitor has filled, for a string of any 
     battery.tick()
   }
 
-  expect battery.switches is :connected
+  expect battery.switches is :connected(_)
   expect battery.ticks == ticks
   expect battery.bus_voltage() == battery.voltage()
 
@@ -38,7 +46,7 @@ test "asking again doesn't restart a precharge or open the main switch" {
   }
 
   battery.connect()
-  expect battery.switches is :connected
+  expect battery.switches is :connected(_)
 }
 
 test "the capacitor drains while the switches are open, and has to be filled again" {
@@ -54,7 +62,7 @@ test "the capacitor drains while the switches are open, and has to be filled aga
   battery.run(1s)
   expect battery.switches is :precharging(_)
   battery.run(2s)
-  expect battery.switches is :connected
+  expect battery.switches is :connected(_)
 }
 
 test "one empty cell stops the precharge before anything flows" {
@@ -66,4 +74,75 @@ test "one empty cell stops the precharge before anything flows" {
 
   battery.disconnect()
   expect battery.switches == :open(:weak_cell)
+}
+
+// ## Limits
+
+test "both limits are zero until the main switch closes" {
+  var battery = even_pack(4, 50)
+  expect battery.charge_limit() == 0 and battery.discharge_limit() == 0
+  battery.connect()
+  battery.run(1s)
+  expect battery.charge_limit() == 0 and battery.discharge_limit() == 0
+  battery.run(2s)
+  expect battery.charge_limit() == 20_000 and battery.discharge_limit() == 40_000
+}
+
+test "one nearly full cell limits charging, though the average is low" {
+  var cells = List.filled(8, Cell(20_000, 5, 20))
+  cells[each(0, 3, 7)] = Cell(20_000, 5, 99)
+  var battery = connected_pack(cells)
+  expect battery.charge_limit() == 2_001
+  battery.request_current(20_000)
+  expect battery.current() == 2_001
+
+  battery.request_current(-20_000)
+  expect battery.current() == -20_000
+}
+
+test "a current within the limits moves exactly its charge through every cell" {
+  var battery = connected_pack([Cell(18_000, 4, 40), Cell(22_000, 8, 60)])
+  before = battery.cells
+  battery.request_current(7_001)
+  battery.run(10s)
+  battery.request_current(-3)
+  battery.run(1s)
+  for index, one in battery.cells {
+    expect one.charge - before[index].charge == 70_010_000 - 3_000
+  }
+}
+
+test "a greedy charger stops when the first cell is full" {
+  var battery = connected_pack([Cell(1_000, 50, 70), Cell(1_500, 20, 20)])
+  battery.request_current(i32.max_value())
+  battery.run(2h)
+  expect battery.current() == 0
+  expect 4_199_900 <= battery.cells[0].resting_voltage() <= 4_200_000
+  expect battery.cells[1].fullness() < 410_000
+}
+
+test "a pack that was run flat can still connect to be charged" {
+  var battery = connected_pack([Cell(1_000, 50, 10), Cell(1_500, 20, 60)])
+  battery.request_current(i32.min_value())
+  battery.run(20m)
+  expect battery.current() == 0
+  expect 3_000_000 <= battery.cells[0].resting_voltage() <= 3_000_100
+
+  battery.disconnect()
+  battery.run(1m)
+  battery.connect()
+  battery.run(3s)
+  expect battery.switches == :connected(0)
+  expect battery.discharge_limit() == 0 and battery.charge_limit() == 1_000
+}
+
+test "a capacitor that was left above the string has to fall before the switch closes" {
+  var battery = connected_pack([Cell(20_000, 15, 50), Cell(20_000, 15, 50)])
+  battery.request_current(20_000)
+  battery.disconnect()
+  battery.connect()
+  battery.run(200ms)
+  expect battery.switches is :precharging(_) and battery.current() == 0
+  battery.run(200ms)
+  expect battery.switches == :connected(0)
 }

@@ -6,12 +6,13 @@ pub const max_request_size = 16
 
 pub type Request = read_status | read_cells | change(Command)
 
-pub type Command = connect | disconnect | advance(ticks: u16)
+pub type Command = connect | disconnect | request_current(milliamps: i32) | advance(ticks: u16)
 
 pub table Refusal | code: u8 {
   malformed       | 1
   server_full     | 2
   in_use          | 3
+  not_connected   | 4
 }
 
 const ok_code: u8 = 0
@@ -29,6 +30,7 @@ fn read_request(edit fields: cursor.Cursor) -> Request {
     0x02 => :read_cells
     0x03 => :change(:connect)
     0x04 => :change(:disconnect)
+    0x05 => :change(:request_current(i32.wrap(fields.be32())))
     0x10 => :change(:advance(fields.be16()))
     else => fail Refusal.malformed
   }
@@ -60,6 +62,9 @@ fn status(battery: Pack) -> List<u8> {
   body.put_be32(u32(battery.voltage()))
   body.put_be32(u32(battery.bus_voltage()))
   body.put_be32(twos_complement(battery.current()))
+  body.put_be32(twos_complement(battery.requested_current()))
+  body.put_be32(u32(battery.charge_limit()))
+  body.put_be32(u32(battery.discharge_limit()))
   body.put_be64(u64(battery.charged))
   body.put_be64(u64(battery.discharged))
   body
@@ -68,7 +73,7 @@ fn status(battery: Pack) -> List<u8> {
 table switches_code(switches: Switches) -> u8 {
   :open(_)        => 0
   :precharging(_) => 1
-  :connected      => 2
+  :connected(_)   => 2
 }
 
 table fault_code(fault: Fault?) -> u8 {

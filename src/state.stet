@@ -38,17 +38,35 @@ fn State.controller(self) -> CallerId? {
   if @battery.switches is :open(_) { none } else { @connected_by }
 }
 
+fn State.check_not_in_use(self, caller: CallerId) fails Refusal {
+  if @battery.switches is not :open(_) and @connected_by != caller { fail Refusal.in_use }
+}
+
 pub fn State.apply(edit self, caller: CallerId, command: Command) fails Refusal {
   // Nobody takes control from another caller without the switches opening first.
   claim if old @controller() is some(owner) { @connected_by == owner }
 
+  // Only the controller sets the current.
+  claim if command is :request_current(milliamps) {
+    if old @controller() == caller and old @battery.switches is :connected(_) {
+      succeeds and @battery.switches == :connected(milliamps)
+    } else {
+      fails and identical(self, old self)
+    }
+  }
+
   match command {
     :connect => {
-      if @controller() is some(owner) and owner != caller { fail Refusal.in_use }
+      @check_not_in_use(caller)
       @connected_by = caller
       @battery.connect()
     }
     :disconnect => @battery.disconnect()  // Anyone may, as with an emergency stop.
+    :request_current(milliamps) => {
+      @check_not_in_use(caller)
+      if @battery.switches is not :connected(_) { fail Refusal.not_connected }
+      @battery.request_current(milliamps)
+    }
     :advance(ticks) => @advance(ticks)
   }
 }
