@@ -1,5 +1,5 @@
 // One lithium-ion cell.
-import ./units { Microcoulombs, Microvolts, Milliamps, Milliohms }
+import ./units { Microcoulombs, Microdegrees, Microvolts, Milliamps, Milliohms, degree }
 
 const ceiling_voltage = 4_200_000
 const floor_voltage = 3_000_000
@@ -7,25 +7,46 @@ const floor_voltage = 3_000_000
 // A precharge may use the reserve under the floor, or a flat pack could never reach a charger.
 const precharge_floor_voltage = 2_500_000
 
+// A cell settles 2 degrees above its surroundings for each watt, with a time constant of 100 s.
+const nanowatts_per_microdegree = 500
+const warming_ticks = 100_000 / units.tick_ms
+
+// A cell may carry no current at or beyond these temperatures. Its rating rises in a straight line
+// from each end, and is whole from `derating_span` inside.
+data Window { coldest: Microdegrees, hottest: Microdegrees }
+
+const charge_window = Window { coldest: 0, hottest: 50 * degree }
+const discharge_window = Window { coldest: -20 * degree, hottest: 60 * degree }
+const derating_span = 10 * degree
+
 pub type CapacityMah = Int where 1_000 <= it <= 100_000
 pub type Percent = Int where 0 <= it <= 100
 
 // How full a cell is, in millionths of its capacity.
 pub type Fullness = Int where 0 <= it <= 1_000_000
 
+pub type AmbientCelsius = Int where -128 <= it <= 127
+
+// What can go wrong with a cell, or around it.
+pub data Condition { resistance: Milliohms, ambient_celsius: AmbientCelsius, leak_milliamps: u16 }
+
 pub type Cell {
   pub readonly capacity_mah: CapacityMah,
-  pub readonly resistance: Milliohms,
+  pub readonly condition: Condition,
   pub readonly initial_charge: Microcoulombs,
   pub readonly charge: Microcoulombs,
+  pub readonly leaked: Microcoulombs = 0,
+  warming: Size = 0,  // Microdegrees above its surroundings, from its own heat.
 }
   where 0 <= charge <= capacity_mah * units.microcoulombs_per_mah
     and 0 <= initial_charge <= capacity_mah * units.microcoulombs_per_mah
 
-pub fn Cell.new(capacity_mah: CapacityMah, resistance: Milliohms, percent: Percent) -> Cell {
+pub fn Cell.new(capacity_mah: CapacityMah, condition: Condition, percent: Percent) -> Cell {
   charge = capacity_mah * (units.microcoulombs_per_mah / 100) * percent
-  Cell { capacity_mah, resistance, initial_charge: charge, charge }
+  Cell { capacity_mah, condition, initial_charge: charge, charge }
 }
+
+pub fn Cell.set_condition(edit self, condition: Condition) { @condition = condition }
 
 // ## Readings
 
@@ -38,11 +59,17 @@ pub fn Cell.resting_voltage(self) -> Microvolts { resting_voltage_at(@fullness()
 
 // The voltage at the terminals while `current` flows through the string.
 pub fn Cell.voltage(self, current: Milliamps) -> Microvolts {
-  @resting_voltage() + current * @resistance
+  @resting_voltage() + current * @condition.resistance
+}
+
+pub fn Cell.temperature(self) -> Microdegrees { @condition.ambient_celsius * degree + @warming }
+
+pub fn Cell.is_too_hot_or_cold(self) -> Bool {
+  not (discharge_window.coldest < @temperature() < discharge_window.hottest)
 }
 
 // The net charge that the string must have brought this cell, going by its own books.
-pub fn Cell.accounted_charge(self) -> Microcoulombs { @charge - @initial_charge }
+pub spec fn Cell.accounted_charge(self) -> Microcoulombs { @charge - @initial_charge + @leaked }
 
 fn resting_voltage_at(fullness: Fullness) -> Microvolts {
   claim 2_800_000 <= result <= 4_200_000
@@ -64,18 +91,32 @@ pub proof fn a_fuller_cell_has_no_lower_voltage(emptier: Fullness, fuller: Fulln
 // ## Limits
 
 // The cell is rated to fill in an hour, and to empty in half an hour.
-fn Cell.rated_charge(self) -> Milliamps { @capacity_mah }
-fn Cell.rated_discharge(self) -> Milliamps { 2 * @capacity_mah }
+fn Cell.rated_charge(self) -> Milliamps { derated(@capacity_mah, @temperature(), charge_window) }
+
+fn Cell.rated_discharge(self) -> Milliamps {
+  derated(2 * @capacity_mah, @temperature(), discharge_window)
+}
+
+fn derated(rating: Size, temperature: Microdegrees, window: Window) -> Milliamps {
+  claim 0 <= result <= rating
+  claim if temperature <= window.coldest or temperature >= window.hottest { result == 0 }
+  claim if window.coldest + derating_span <= temperature <= window.hottest - derating_span {
+    result == rating
+  }
+
+  margin = min(temperature - window.coldest, window.hottest - temperature)
+  rating * margin.clamp(0, derating_span) / derating_span
+}
 
 pub spec fn Cell.may_take(self, current: Int) -> Bool {
   current <= @rated_charge()
-    and @resting_voltage() + current * @resistance <= 4_200_000
+    and @resting_voltage() + current * @condition.resistance <= 4_200_000
     and @can_carry(current)
 }
 
 pub spec fn Cell.may_give(self, current: Int) -> Bool {
   current <= @rated_discharge()
-    and @resting_voltage() - current * @resistance >= 3_000_000
+    and @resting_voltage() - current * @condition.resistance >= 3_000_000
     and @can_carry(-current)
 }
 
@@ -83,7 +124,7 @@ pub fn Cell.charge_limit(self) -> Milliamps {
   // It's the largest current that the cell may take.
   claim result >= 0 and @may_take(result) and not @may_take(result + 1)
 
-  by_voltage = (ceiling_voltage - @resting_voltage()) / @resistance
+  by_voltage = (ceiling_voltage - @resting_voltage()) / @condition.resistance
   by_room = (@capacity() - @charge) / units.tick_ms
   min(@rated_charge(), min(by_voltage, by_room))
 }
@@ -99,7 +140,7 @@ pub fn Cell.discharge_limit(self) -> Milliamps {
 pub fn Cell.precharge_limit(self) -> Milliamps { @supply_limit(precharge_floor_voltage) }
 
 fn Cell.supply_limit(self, floor: Microvolts) -> Milliamps {
-  by_voltage = max(@resting_voltage() - floor, 0) / @resistance
+  by_voltage = max(@resting_voltage() - floor, 0) / @condition.resistance
   by_charge = @charge / units.tick_ms
   min(@rated_discharge(), min(by_voltage, by_charge))
 }
@@ -117,4 +158,11 @@ pub fn Cell.tick(edit self, current: Milliamps) {
   claim @initial_charge == old @initial_charge
 
   @charge += current * units.tick_ms
+
+  leak = min(Int(@condition.leak_milliamps) * units.tick_ms, @charge)  // It stops at empty.
+  @charge -= leak
+  @leaked += leak
+
+  settled_warming = current * current * @condition.resistance / nanowatts_per_microdegree
+  @warming += (settled_warming - @warming).floor_div(warming_ticks)
 }

@@ -1,19 +1,55 @@
+import ./helpers { healthy, healthy_cell }
+
 test "the resting voltage follows the curve" {
-  voltages = [0, 2, 5, 20, 50, 80, 100].map(percent => Cell(20_000, 5, percent).resting_voltage())
+  voltages =
+    [0, 2, 5, 20, 50, 80, 100].map(percent => healthy_cell(20_000, 5, percent).resting_voltage())
   expect voltages == [2_800_000, 3_000_000, 3_300_000, 3_600_000, 3_800_000, 4_000_000, 4_200_000]
 }
 
 test "charge is counted in microcoulombs" {
-  expect Cell(1_000, 5, 50).charge == 1_800_000_000
-  expect Cell(100_000, 5, 100).fullness() == 1_000_000
+  expect healthy_cell(1_000, 5, 50).charge == 1_800_000_000
+  expect healthy_cell(100_000, 5, 100).fullness() == 1_000_000
 }
 
 test "the charge limit tapers to nothing at the ceiling" {
-  limits = [0, 90, 95, 99, 100].map(percent => Cell(20_000, 5, percent).charge_limit())
+  limits = [0, 90, 95, 99, 100].map(percent => healthy_cell(20_000, 5, percent).charge_limit())
   expect limits == [20_000, 20_000, 10_000, 2_000, 0]
 }
 
 test "the discharge limit tapers to nothing at the floor" {
-  limits = [100, 4, 3, 2, 0].map(percent => Cell(20_000, 5, percent).discharge_limit())
+  limits = [100, 4, 3, 2, 0].map(percent => healthy_cell(20_000, 5, percent).discharge_limit())
   expect limits == [40_000, 40_000, 20_000, 0, 0]
+}
+
+test "cold and heat reduce the limits, and stop charging first" {
+  (ambient_celsius, charge, discharge) = each(
+    (-20, 0, 0),
+    (-15, 0, 20_000),
+    (0, 0, 40_000),
+    (1, 2_000, 40_000),
+    (10, 20_000, 40_000),
+    (40, 20_000, 40_000),
+    (45, 10_000, 40_000),
+    (50, 0, 40_000),
+    (59, 0, 4_000),
+    (60, 0, 0),
+  )
+  one = Cell(20_000, Condition { ..healthy(5), ambient_celsius }, 50)
+  expect one.charge_limit() == charge and one.discharge_limit() == discharge
+}
+
+test "eight watts warm a cell by 16 degrees, and it cools again at rest" {
+  var one = healthy_cell(100_000, 5, 90)
+  for _ in 0..100_000 { one.tick(-40_000) }
+  expect one.temperature() / 100_000 == 409
+  for _ in 0..100_000 { one.tick(0) }
+  expect one.temperature() == 25_000_000
+}
+
+test "a leak stops when the cell is empty" {
+  var one = Cell(1_000, Condition { ..healthy(5), leak_milliamps: 65_535 }, 1)
+  one.tick(0)
+  expect one.leaked == 655_350
+  for _ in 0..100 { one.tick(0) }
+  expect one.charge == 0 and one.leaked == one.initial_charge
 }

@@ -1,6 +1,6 @@
 // Makes a string of unequal cells. The same seed always gives the same string.
 import random
-import ./cell { Cell, Percent }
+import ./cell { Cell, Condition, Percent }
 import ./pack { CellCount, Pack }
 
 // Each cell starts within three points of `percent`.
@@ -8,9 +8,14 @@ pub fn build_pack(count: CellCount, percent: Percent, seed: u64) -> Pack {
   var rng = random.new(seed), cells = List<Cell>()
   for _ in 0..count {
     capacity_mah = between(edit rng, 18_000, 22_000)
-    resistance = between(edit rng, 4, 8)
+    condition = Condition {
+      resistance: between(edit rng, 4, 8),
+      ambient_celsius: between(edit rng, 20, 30),
+      leak_milliamps: 0,
+    }
+
     own_percent = between(edit rng, max(percent - 3, 0), min(percent + 3, 100))
-    cells.push(Cell(capacity_mah, resistance, own_percent))
+    cells.push(Cell(capacity_mah, condition, own_percent))
   }
 
   Pack(cells)
@@ -23,7 +28,8 @@ test "the cells differ, and a seed repeats them" {
   expect cells == build_pack(16, 50, 1).cells
   expect cells != build_pack(16, 50, 2).cells
   expect cells.any(it => it.capacity_mah != cells[0].capacity_mah)
-  expect cells.any(it => it.resistance != cells[0].resistance)
+  expect cells.any(it => it.condition.resistance != cells[0].condition.resistance)
+  expect cells.any(it => it.temperature() != cells[0].temperature())
 }
 
 test "any options give a pack" (count: CellCount, percent: Percent, seed: u64) {

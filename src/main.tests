@@ -31,7 +31,15 @@ data Status {
   discharged: Int,
 }
 
-data Reading { voltage: Int, capacity_mah: Int, resistance: Int, charge: Int, initial_charge: Int }
+data Reading {
+  voltage: Int,
+  millidegrees: Int,
+  capacity_mah: Int,
+  resistance: Int,
+  charge: Int,
+  initial_charge: Int,
+  leaked: Int,
+}
 
 fn parse_status(edit fields: cursor.Cursor) -> Status {
   expect fields.u8() == 0
@@ -53,10 +61,12 @@ fn parse_status(edit fields: cursor.Cursor) -> Status {
 fn parse_reading(edit fields: cursor.Cursor) -> Reading {
   Reading {
     voltage: fields.be32(),
+    millidegrees: i32.wrap(fields.be32()),
     capacity_mah: fields.be32(),
     resistance: fields.be16(),
     charge: Int(fields.be64()),
     initial_charge: Int(fields.be64()),
+    leaked: Int(fields.be64()),
   }
 }
 
@@ -92,7 +102,7 @@ fn read_cells(connection: Str) -> List<Reading> {
   expect fields.is_at_end()
   expect readings.sum(it => it.voltage) == status.voltage
   for it in readings {
-    expect it.charge == it.initial_charge + status.charged - status.discharged
+    expect it.charge == it.initial_charge + status.charged - status.discharged - it.leaked
   }
 
   readings
@@ -105,6 +115,7 @@ test "a caller polls the cells" with scenarios {
     for reading in readings {
       expect 3_780_000 <= reading.voltage <= 3_820_000
       expect 18_000 <= reading.capacity_mah <= 22_000
+      expect 20_000 <= reading.millidegrees <= 30_000
       expect 4 <= reading.resistance <= 8
       expect 47 <= reading.charge / (reading.capacity_mah * 36_000) <= 53
     }
@@ -146,6 +157,44 @@ test "a caller draws and supplies current, and is held to the limits" with scena
     _ = read_cells("a")
 
     expect disconnect("a") is Status { current: 0, requested: 0, charge_limit: 0, .. }
+  })
+}
+
+test "a caller makes one cell fail, and the inverter sees the limits fall" with scenarios {
+  with_server([], () => {
+    _ = connect("inverter")
+    _ = advance("rig", 300)
+
+    // Cell 3 gets 512 milliohms, -5 degrees and a leak of 258 mA.
+    failing = call_for_status("rig", [0x11, 3, 2, 0, 0xfb, 1, 2])
+    expect failing.charge_limit == 0 and 1_500 < failing.discharge_limit < 1_610
+    _ = advance("rig", 100)
+    expect read_cells("inverter")[3]
+      is Reading { resistance: 512, millidegrees: -5_000, leaked: 258_000, .. }
+
+    _ = call_for_status("rig", [0x11, 3, 0, 5, 70, 0, 0])
+    expect advance("rig", 1) is Status { switches: :open, fault: 3, .. }
+  })
+}
+
+test "a failed precharge says why" with scenarios {
+  (failure, fault) =
+    each((concat([[0x12, 1, 0]]), 1), (concat([[0x11, 0, 0xff, 0xff, 25, 0, 0]]), 2))
+  with_server([], () => {
+    _ = call_for_status("a", failure)
+    _ = connect("a")
+    status = advance("a", 500)
+    expect status.switches is :open and status.fault == fault
+  })
+}
+
+test "a cell that isn't there, or no resistance, is refused" with scenarios {
+  with_server([], () => {
+    _ = connect("a")
+    expect call("a", [0x11, 16, 0, 5, 25, 0, 0]) == [5]
+    expect call("a", [0x11, 15, 0, 0, 25, 0, 0]) == [5]
+    expect read_status("a").switches is :precharging
+    expect call("a", [0x11, 15, 0, 0, 25, 0, 0, 0]) == [1]
   })
 }
 

@@ -1,12 +1,13 @@
 // A string of cells in series, the switches that join it to the inverter, and the inverter's
 // capacitor. Time passes only in `tick`.
-import ./cell { Cell }
+import ./cell { Cell, Condition }
 import ./units { Microcoulombs, Microvolts, Milliamps }
 
 const max_cells = 255  // The protocol numbers the cells with one byte.
 
 const precharge_resistance = 50_000  // in milliohms
 const capacitance_millifarads = 10
+const drain_ticks = 5_000 / units.tick_ms  // The time constant of the inverter's drain.
 const max_precharge_ticks = 5_000 / units.tick_ms
 
 // The gap that's allowed grows with the string's resistance, so the inrush doesn't.
@@ -16,7 +17,7 @@ pub type CellCount = Int where 1 <= it <= max_cells
 pub type Cells = List<Cell> where 1 <= it.size <= max_cells
 
 // Why the pack opened its switches by itself.
-pub type Fault = precharge_timeout | weak_cell
+pub type Fault = precharge_timeout | weak_cell | temperature
 
 // The main switch is closed only in `connected`.
 pub type Switches = open(fault: Fault?) | precharging(ticks: Size) | connected(requested: i32)
@@ -27,6 +28,7 @@ pub type Pack {
   pub readonly ticks: Size = 0,
   pub readonly charged: Microcoulombs = 0,     // All that has flowed into the string.
   pub readonly discharged: Microcoulombs = 0,  // All that has flowed out of it.
+  bus_leak_milliamps: u16 = 0,                 // What a faulty inverter takes from its capacitor.
   capacitor_voltage: Microvolts = 0,           // This isn't used while the main switch is closed.
 }
   claim @capacitor_voltage >= 0
@@ -53,7 +55,7 @@ pub type Pack {
   }
 
 pub fn Pack.new(take cells: Cells) -> Pack {
-  require every one in cells { one.accounted_charge() == 0 }
+  proved require every one in cells { one.accounted_charge() == 0 }
 
   Pack { cells }
 }
@@ -77,6 +79,10 @@ pub fn Pack.current(self) -> Milliamps {
   claim if @switches is :connected(_) and result < 0 {
     every one in @cells { one.voltage(result) >= 3_000_000 }
   }
+
+  // Nor is a cell charged when it's freezing or hot, or used at all in extreme cold or heat.
+  claim every one in @cells { result <= 0 or 0 < one.temperature() < 50_000_000 }
+  claim every one in @cells { result == 0 or -20_000_000 < one.temperature() < 60_000_000 }
 
   match @switches {
     :open(_) => 0
@@ -160,6 +166,16 @@ fn Pack.open(edit self, fault: Fault?) {
   @switches = :open(fault)
 }
 
+// ## Injected failures
+
+pub fn Pack.set_condition(edit self, index: Size, condition: Condition) {
+  require index < @cells.size
+
+  @cells[index].set_condition(condition)
+}
+
+pub fn Pack.set_bus_leak(edit self, milliamps: u16) { @bus_leak_milliamps = milliamps }
+
 // ## Time
 
 pub fn Pack.tick(edit self) {
@@ -174,13 +190,14 @@ pub fn Pack.tick(edit self) {
   if flow > 0 { @charged += flow } else { @discharged -= flow }
   @ticks += 1
 
-  match @switches {
-    :open(_) => @capacitor_voltage = drained(@capacitor_voltage)
-    :precharging(ticks) => {
-      @capacitor_voltage = precharged(@capacitor_voltage, -flow)
-      @switches = after_precharging(@cells, @capacitor_voltage, ticks + 1)
-    }
-    :connected(_) => {}
+  if @switches is not :connected(_) {
+    @capacitor_voltage = next_capacitor_voltage(@capacitor_voltage, -current, @bus_leak_milliamps)
+  }
+
+  if @switches is not :open(_) and @cells.any(one => one.is_too_hot_or_cold()) {
+    @open(:temperature)
+  } else if @switches is :precharging(ticks) {
+    @switches = after_precharging(@cells, @capacitor_voltage, ticks + 1)
   }
 }
 
@@ -195,7 +212,7 @@ fn voltage_gap(cells: Cells, capacitor_voltage: Microvolts) -> Microvolts {
 // The current that the resistor lets out of the string, or none if some cell can't supply it. A
 // diode stops it from flowing the other way.
 fn precharge_current(cells: Cells, capacitor_voltage: Microvolts) -> Milliamps? {
-  resistance = precharge_resistance + cells.sum(one => Int(one.resistance))
+  resistance = precharge_resistance + cells.sum(one => Int(one.condition.resistance))
   current = max(voltage_gap(cells, capacitor_voltage), 0).ceil_div(resistance)
   if cells.all(one => current <= one.precharge_limit()) { current } else { none }
 }
@@ -212,12 +229,10 @@ fn after_precharging(cells: Cells, capacitor_voltage: Microvolts, ticks: Size) -
   }
 }
 
-// The capacitor's voltage after a tick in which the resistor passed it `gained`.
-fn precharged(voltage: Microvolts, gained: Microcoulombs) -> Microvolts {
-  if gained == 0 { return drained(voltage) }
-  voltage + gained * 1_000 / capacitance_millifarads
+// The capacitor's voltage after a tick in which the resistor passed it `supplied`. The inverter
+// drains it whenever the pack isn't feeding it, and a leak stops once it's empty.
+fn next_capacitor_voltage(voltage: Microvolts, supplied: Milliamps, leak: Milliamps) -> Microvolts {
+  drop = if supplied == 0 { voltage.ceil_div(drain_ticks) } else { 0 }
+  rise = (supplied - leak) * units.tick_ms * 1_000 / capacitance_millifarads
+  max(voltage - drop + rise, 0)
 }
-
-// The inverter drains its capacitor whenever the pack isn't feeding it, with a time constant of
-// five seconds.
-fn drained(voltage: Microvolts) -> Microvolts { voltage - voltage.ceil_div(5_000 / units.tick_ms) }

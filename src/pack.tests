@@ -1,5 +1,7 @@
+import ./helpers { healthy, healthy_cell }
+
 fn even_pack(count: CellCount, percent: cell.Percent) -> Pack {
-  Pack(List.filled(count, Cell(20_000, 5, percent)))
+  Pack(List.filled(count, healthy_cell(20_000, 5, percent)))
 }
 
 fn Pack.run(edit self, time: Duration) {
@@ -66,7 +68,7 @@ test "the capacitor drains while the switches are open, and has to be filled aga
 }
 
 test "one empty cell stops the precharge before anything flows" {
-  var battery = Pack([Cell(20_000, 5, 90), Cell(20_000, 5, 0)])
+  var battery = Pack([healthy_cell(20_000, 5, 90), healthy_cell(20_000, 5, 0)])
   battery.connect()
   battery.tick()
   expect battery.switches == :open(:weak_cell)
@@ -89,8 +91,8 @@ test "both limits are zero until the main switch closes" {
 }
 
 test "one nearly full cell limits charging, though the average is low" {
-  var cells = List.filled(8, Cell(20_000, 5, 20))
-  cells[each(0, 3, 7)] = Cell(20_000, 5, 99)
+  var cells = List.filled(8, healthy_cell(20_000, 5, 20))
+  cells[each(0, 3, 7)] = healthy_cell(20_000, 5, 99)
   var battery = connected_pack(cells)
   expect battery.charge_limit() == 2_001
   battery.request_current(20_000)
@@ -101,7 +103,7 @@ test "one nearly full cell limits charging, though the average is low" {
 }
 
 test "a current within the limits moves exactly its charge through every cell" {
-  var battery = connected_pack([Cell(18_000, 4, 40), Cell(22_000, 8, 60)])
+  var battery = connected_pack([healthy_cell(18_000, 4, 40), healthy_cell(22_000, 8, 60)])
   before = battery.cells
   battery.request_current(7_001)
   battery.run(10s)
@@ -113,7 +115,7 @@ test "a current within the limits moves exactly its charge through every cell" {
 }
 
 test "a greedy charger stops when the first cell is full" {
-  var battery = connected_pack([Cell(1_000, 50, 70), Cell(1_500, 20, 20)])
+  var battery = connected_pack([healthy_cell(1_000, 50, 70), healthy_cell(1_500, 20, 20)])
   battery.request_current(i32.max_value())
   battery.run(2h)
   expect battery.current() == 0
@@ -122,7 +124,7 @@ test "a greedy charger stops when the first cell is full" {
 }
 
 test "a pack that was run flat can still connect to be charged" {
-  var battery = connected_pack([Cell(1_000, 50, 10), Cell(1_500, 20, 60)])
+  var battery = connected_pack([healthy_cell(1_000, 50, 10), healthy_cell(1_500, 20, 60)])
   battery.request_current(i32.min_value())
   battery.run(20m)
   expect battery.current() == 0
@@ -137,7 +139,7 @@ test "a pack that was run flat can still connect to be charged" {
 }
 
 test "a capacitor that was left above the string has to fall before the switch closes" {
-  var battery = connected_pack([Cell(20_000, 15, 50), Cell(20_000, 15, 50)])
+  var battery = connected_pack([healthy_cell(20_000, 15, 50), healthy_cell(20_000, 15, 50)])
   battery.request_current(20_000)
   battery.disconnect()
   battery.connect()
@@ -145,4 +147,49 @@ test "a capacitor that was left above the string has to fall before the switch c
   expect battery.switches is :precharging(_) and battery.current() == 0
   battery.run(200ms)
   expect battery.switches == :connected(0)
+}
+
+// ## Failures
+
+test "a leak in the inverter times the precharge out, and a retry works once it's mended" {
+  var battery = even_pack(16, 50)
+  battery.set_bus_leak(each(7, 1_000, 65_535))
+  battery.connect()
+  battery.run(4_990ms)
+  expect battery.switches is :precharging(_)
+  battery.tick()
+  expect battery.switches == :open(:precharge_timeout) and battery.current() == 0
+
+  battery.set_bus_leak(0)
+  battery.connect()
+  battery.run(3s)
+  expect battery.switches is :connected(_)
+}
+
+test "a cell that fails under load cuts the current at once" {
+  var battery = connected_pack(List.filled(16, healthy_cell(20_000, 5, 50)))
+  battery.request_current(-30_000)
+  battery.set_condition(9, healthy(400))
+  expect battery.current() == -1_999 and battery.charge_limit() == 1_000
+}
+
+test "a cell that's too hot or cold opens the switches, and keeps them open" {
+  var battery = connected_pack(List.filled(4, healthy_cell(20_000, 5, 50)))
+  battery.request_current(-30_000)
+  before = battery.discharged
+  battery.set_condition(2, Condition { ..healthy(5), ambient_celsius: each(-21, 60) })
+  for _ in 0..2 {
+    battery.tick()
+    expect battery.switches == :open(:temperature) and battery.discharged == before
+    battery.connect()
+  }
+}
+
+test "a cell that heats itself is derated, and doesn't trip the pack" {
+  var battery = connected_pack([healthy_cell(100_000, 10, 95)])
+  battery.request_current(-200_000)
+  battery.run(10m)
+  expect battery.switches is :connected(_)
+  expect 50_000_000 < battery.cells[0].temperature() < 60_000_000
+  expect 35_000 < battery.discharge_limit() < 45_000
 }

@@ -1,18 +1,27 @@
 // The bytes on the wire, which README.md lays out. Every number is big-endian.
 import cursor
+import ./cell { Condition }
 import ./pack { Fault, Pack, Switches }
+import ./units { Milliohms }
 
 pub const max_request_size = 16
 
 pub type Request = read_status | read_cells | change(Command)
 
-pub type Command = connect | disconnect | request_current(milliamps: i32) | advance(ticks: u16)
+pub type Command =
+  | connect
+  | disconnect
+  | request_current(milliamps: i32)
+  | advance(ticks: u16)
+  | set_condition(index: u8, condition: Condition)
+  | set_bus_leak(milliamps: u16)
 
 pub table Refusal | code: u8 {
   malformed       | 1
   server_full     | 2
   in_use          | 3
   not_connected   | 4
+  out_of_range    | 5
 }
 
 const ok_code: u8 = 0
@@ -32,7 +41,23 @@ fn read_request(edit fields: cursor.Cursor) -> Request {
     0x04 => :change(:disconnect)
     0x05 => :change(:request_current(i32.wrap(fields.be32())))
     0x10 => :change(:advance(fields.be16()))
+    0x11 => :change(:set_condition(fields.u8(), read_condition(edit fields)))
+    0x12 => :change(:set_bus_leak(fields.be16()))
     else => fail Refusal.malformed
+  }
+}
+
+fn read_condition(edit fields: cursor.Cursor) -> Condition {
+  resistance = fields.be16()
+  ambient_celsius = i8.wrap(fields.u8())
+  leak_milliamps = fields.be16()
+
+  // Check the frame's size first, since a malformed one has to close the connection.
+  if not fields.is_at_end() { fail Refusal.malformed }
+  Condition {
+    resistance: Milliohms.of(resistance) else fail Refusal.out_of_range,
+    ambient_celsius,
+    leak_milliamps,
   }
 }
 
@@ -47,10 +72,12 @@ pub fn cells_frame(battery: Pack) -> List<u8> {
   body.push(u8(battery.cells.size))
   for one in battery.cells {
     body.put_be32(u32(one.voltage(current)))
+    body.put_be32(twos_complement(one.temperature().floor_div(1_000)))
     body.put_be32(u32(one.capacity_mah))
-    body.put_be16(u16(one.resistance))
+    body.put_be16(u16(one.condition.resistance))
     body.put_be64(u64(one.charge))
     body.put_be64(u64(one.initial_charge))
+    body.put_be64(u64(one.leaked))
   }
 
   frame(body)
@@ -80,6 +107,7 @@ table fault_code(fault: Fault?) -> u8 {
   none                     => 0
   some(:precharge_timeout) => 1
   some(:weak_cell)         => 2
+  some(:temperature)       => 3
 }
 
 fn twos_complement(number: Int) -> u32 { u32.wrap(i32(number)) }

@@ -68,6 +68,11 @@ pub fn State.apply(edit self, caller: CallerId, command: Command) fails Refusal 
       @battery.request_current(milliamps)
     }
     :advance(ticks) => @advance(ticks)
+    :set_condition(index, condition) => {
+      if index >= @battery.cells.size { fail Refusal.out_of_range }
+      @battery.set_condition(index, condition)
+    }
+    :set_bus_leak(milliamps) => @battery.set_bus_leak(milliamps)
   }
 }
 
