@@ -15,9 +15,18 @@ const warming_ticks = 100_000 / units.tick_ms
 // from each end, and is whole from `derating_span` inside.
 data Window { coldest: Microdegrees, hottest: Microdegrees }
 
+fn Window.has(self, temperature: Microdegrees) -> Bool { @coldest < temperature < @hottest }
+
 const charge_window = Window { coldest: 0, hottest: 50 * degree }
 const discharge_window = Window { coldest: -20 * degree, hottest: 60 * degree }
 const derating_span = 10 * degree
+
+const bleed_milliamps = 100
+const bleed_margin = 5_000  // A cell has to be half a percent fuller than the emptiest.
+
+// Unequal cells can be level at only one point, and the top is the useful one. This also keeps a
+// leaking cell from dragging the rest down with it.
+const min_fullness_to_bleed = 800_000
 
 pub type CapacityMah = Int where 1_000 <= it <= 100_000
 pub type Percent = Int where 0 <= it <= 100
@@ -35,6 +44,7 @@ pub type Cell {
   pub readonly condition: Condition,
   pub readonly initial_charge: Microcoulombs,
   pub readonly charge: Microcoulombs,
+  pub readonly bled: Microcoulombs = 0,
   pub readonly leaked: Microcoulombs = 0,
   warming: Size = 0,  // Microdegrees above its surroundings, from its own heat.
 }
@@ -64,12 +74,12 @@ pub fn Cell.voltage(self, current: Milliamps) -> Microvolts {
 
 pub fn Cell.temperature(self) -> Microdegrees { @condition.ambient_celsius * degree + @warming }
 
-pub fn Cell.is_too_hot_or_cold(self) -> Bool {
-  not (discharge_window.coldest < @temperature() < discharge_window.hottest)
-}
+pub fn Cell.is_too_hot_or_cold(self) -> Bool { not discharge_window.has(@temperature()) }
 
 // The net charge that the string must have brought this cell, going by its own books.
-pub spec fn Cell.accounted_charge(self) -> Microcoulombs { @charge - @initial_charge + @leaked }
+pub spec fn Cell.accounted_charge(self) -> Microcoulombs {
+  @charge - @initial_charge + @bled + @leaked
+}
 
 fn resting_voltage_at(fullness: Fullness) -> Microvolts {
   claim 2_800_000 <= result <= 4_200_000
@@ -145,6 +155,14 @@ fn Cell.supply_limit(self, floor: Microvolts) -> Milliamps {
   min(@rated_discharge(), min(by_voltage, by_charge))
 }
 
+// ## Balancing
+
+pub fn Cell.should_bleed(self, emptiest: Int) -> Bool {
+  @fullness() >= min_fullness_to_bleed
+    and @fullness() > emptiest + bleed_margin
+    and charge_window.has(@temperature())
+}
+
 // ## Time
 
 // Whether a tick of this current would leave the cell between empty and full.
@@ -152,12 +170,18 @@ pub spec fn Cell.can_carry(self, current: Int) -> Bool {
   0 <= @charge + current * units.tick_ms <= @capacity()
 }
 
-pub fn Cell.tick(edit self, current: Milliamps) {
+pub fn Cell.tick(edit self, current: Milliamps, is_bleeding: Bool) {
   proved require @can_carry(current)
   claim @accounted_charge() == old @accounted_charge() + current * units.tick_ms
   claim @initial_charge == old @initial_charge
+  claim @bled == old @bled + if is_bleeding { bleed_milliamps * units.tick_ms } else { 0 }
 
   @charge += current * units.tick_ms
+
+  if is_bleeding {
+    @charge -= bleed_milliamps * units.tick_ms
+    @bled += bleed_milliamps * units.tick_ms
+  }
 
   leak = min(Int(@condition.leak_milliamps) * units.tick_ms, @charge)  // It stops at empty.
   @charge -= leak

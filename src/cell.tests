@@ -40,16 +40,16 @@ test "cold and heat reduce the limits, and stop charging first" {
 
 test "eight watts warm a cell by 16 degrees, and it cools again at rest" {
   var one = healthy_cell(100_000, 5, 90)
-  for _ in 0..100_000 { one.tick(-40_000) }
+  for _ in 0..100_000 { one.tick(-40_000, is_bleeding: false) }
   expect one.temperature() / 100_000 == 409
-  for _ in 0..100_000 { one.tick(0) }
+  for _ in 0..100_000 { one.tick(0, is_bleeding: false) }
   expect one.temperature() == 25_000_000
 }
 
 test "a leak stops when the cell is empty" {
   var one = Cell(1_000, Condition { ..healthy(5), leak_milliamps: 65_535 }, 1)
-  one.tick(0)
+  one.tick(0, is_bleeding: false)
   expect one.leaked == 655_350
-  for _ in 0..100 { one.tick(0) }
+  for _ in 0..100 { one.tick(0, is_bleeding: false) }
   expect one.charge == 0 and one.leaked == one.initial_charge
 }

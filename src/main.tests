@@ -32,12 +32,14 @@ data Status {
 }
 
 data Reading {
+  is_bleeding: Bool,
   voltage: Int,
   millidegrees: Int,
   capacity_mah: Int,
   resistance: Int,
   charge: Int,
   initial_charge: Int,
+  bled: Int,
   leaked: Int,
 }
 
@@ -60,12 +62,14 @@ fn parse_status(edit fields: cursor.Cursor) -> Status {
 
 fn parse_reading(edit fields: cursor.Cursor) -> Reading {
   Reading {
+    is_bleeding: fields.u8() == 1,
     voltage: fields.be32(),
     millidegrees: i32.wrap(fields.be32()),
     capacity_mah: fields.be32(),
     resistance: fields.be16(),
     charge: Int(fields.be64()),
     initial_charge: Int(fields.be64()),
+    bled: Int(fields.be64()),
     leaked: Int(fields.be64()),
   }
 }
@@ -102,7 +106,7 @@ fn read_cells(connection: Str) -> List<Reading> {
   expect fields.is_at_end()
   expect readings.sum(it => it.voltage) == status.voltage
   for it in readings {
-    expect it.charge == it.initial_charge + status.charged - status.discharged - it.leaked
+    expect it.charge == it.initial_charge + status.charged - status.discharged - it.bled - it.leaked
   }
 
   readings
@@ -174,6 +178,18 @@ test "a caller makes one cell fail, and the inverter sees the limits fall" with 
 
     _ = call_for_status("rig", [0x11, 3, 0, 5, 70, 0, 0])
     expect advance("rig", 1) is Status { switches: :open, fault: 3, .. }
+  })
+}
+
+test "a nearly full pack balances itself with nobody connected" with scenarios {
+  with_server(["--charge", "90"], () => {
+    _ = advance("a", 1_000)
+    readings = read_cells("a")
+    expect readings.any(it => it.is_bleeding)
+    expect readings.min_by(it => it.voltage)?.is_bleeding == false
+    for it in readings {
+      expect it.bled == if it.is_bleeding { 1_000_000 } else { 0 }
+    }
   })
 }
 

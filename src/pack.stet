@@ -140,6 +140,26 @@ fn lowest(cells: Cells, measure: fn(Cell) -> Int) -> Int {
   cells.map(one => measure(one)).min() else panic("a string has at least one cell")
 }
 
+// ## Balancing
+
+// Whether each cell's bleed resistor is on. Nothing is bled while the string gives current, since
+// that charge is wanted.
+pub fn Pack.bleeding(self) -> List<Bool> {
+  claim result.size == @cells.size
+
+  // **Balancing.** A cell is bled only if it's at least 80% full, and fuller than another by more
+  // than half a percent. So the emptiest cell is never bled.
+  claim every index, one in @cells {
+    not result[index]
+      or (one.fullness() >= 800_000
+        and any other in @cells { other.fullness() + 5_000 < one.fullness() })
+  }
+
+  is_discharging = @current() < 0
+  emptiest = lowest(@cells, one => one.fullness())
+  @cells.map(one => not is_discharging and one.should_bleed(emptiest))
+}
+
 // ## Requests
 
 // Starts a precharge, which clears any fault. It does nothing unless the switches are open.
@@ -183,9 +203,15 @@ pub fn Pack.tick(edit self) {
   claim @charged == old @charged + max(old @current(), 0) * units.tick_ms
   claim @discharged == old @discharged + max(-(old @current()), 0) * units.tick_ms
 
+  // Just the cells that were shown as bleeding are bled.
+  claim every index, one in @cells {
+    (one.bled != (old @cells)[index].bled) == (old @bleeding())[index]
+  }
+
   current = @current()
+  bleeding = @bleeding()
   flow = current * units.tick_ms
-  for edit one in @cells { one.tick(current) }
+  for index, edit one in @cells { one.tick(current, bleeding[index]) }
 
   if flow > 0 { @charged += flow } else { @discharged -= flow }
   @ticks += 1

@@ -114,13 +114,13 @@ test "a current within the limits moves exactly its charge through every cell" {
   }
 }
 
-test "a greedy charger stops when the first cell is full" {
+test "a greedy charger is held to what the first full cell bleeds" {
   var battery = connected_pack([healthy_cell(1_000, 50, 70), healthy_cell(1_500, 20, 20)])
   battery.request_current(i32.max_value())
-  battery.run(2h)
-  expect battery.current() == 0
-  expect 4_199_900 <= battery.cells[0].resting_voltage() <= 4_200_000
-  expect battery.cells[1].fullness() < 410_000
+  battery.run(1h)
+  expect 99 <= battery.current() <= 100
+  expect 4_199_900 <= battery.cells[0].voltage(battery.current()) <= 4_200_000
+  expect battery.cells[1].fullness() < 470_000
 }
 
 test "a pack that was run flat can still connect to be charged" {
@@ -147,6 +147,47 @@ test "a capacitor that was left above the string has to fall before the switch c
   expect battery.switches is :precharging(_) and battery.current() == 0
   battery.run(200ms)
   expect battery.switches == :connected(0)
+}
+
+// ## Balancing
+
+test "the fuller cells are bled down to the emptiest, and no further" {
+  var battery = Pack([95, 90, 92].map(percent => healthy_cell(1_000, 5, percent)))
+  expect battery.bleeding() == [true, false, true]
+  battery.run(10m)
+  expect battery.bleeding() == [true, false, false]
+  battery.run(20m)
+  expect battery.bleeding() == [false, false, false]
+  expect battery.cells.map(one => one.fullness()) == [905_000, 900_000, 905_000]
+  expect battery.cells.all(one => one.bled == one.initial_charge - one.charge)
+}
+
+test "level cells aren't bled, whatever their capacities" {
+  expect Pack([healthy_cell(1_000, 5, 99), healthy_cell(9_000, 5, 99)]).bleeding() == [false, false]
+}
+
+test "a dead cell doesn't drag the others under 80%" {
+  var battery = Pack([healthy_cell(1_000, 5, 0), healthy_cell(1_000, 5, 81)])
+  battery.run(10m)
+  expect battery.cells[1].fullness() == 799_999
+}
+
+test "bleeding pauses for a discharge, and for a hot cell" {
+  var battery = connected_pack([healthy_cell(20_000, 5, 95), healthy_cell(20_000, 5, 90)])
+  battery.request_current(-1)
+  expect battery.bleeding() == [false, false]
+  battery.request_current(1)
+  expect battery.bleeding() == [true, false]
+  battery.set_condition(0, Condition { ..healthy(5), ambient_celsius: 50 })
+  expect battery.bleeding() == [false, false]
+}
+
+test "on a charger, balancing lets every cell fill" {
+  var battery = connected_pack([healthy_cell(1_000, 20, 90), healthy_cell(1_200, 30, 82)])
+  battery.request_current(1_000)
+  battery.run(90m)
+  expect battery.cells.all(one => one.fullness() >= 994_900)
+  expect battery.current() == 0 and battery.bleeding() == [false, false]
 }
 
 // ## Failures

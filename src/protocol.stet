@@ -69,14 +69,17 @@ pub fn status_frame(battery: Pack) -> List<u8> { frame(status(battery)) }
 pub fn cells_frame(battery: Pack) -> List<u8> {
   var body = status(battery)
   current = battery.current()
+  bleeding = battery.bleeding()
   body.push(u8(battery.cells.size))
-  for one in battery.cells {
+  for index, one in battery.cells {
+    body.push(if bleeding[index] { 1 } else { 0 })
     body.put_be32(u32(one.voltage(current)))
     body.put_be32(twos_complement(one.temperature().floor_div(1_000)))
     body.put_be32(u32(one.capacity_mah))
     body.put_be16(u16(one.condition.resistance))
     body.put_be64(u64(one.charge))
     body.put_be64(u64(one.initial_charge))
+    body.put_be64(u64(one.bled))
     body.put_be64(u64(one.leaked))
   }
 
