@@ -20,3 +20,4 @@ SPEC.md is a short brief, so these were decided without the owner.
 - A precharge may use a cell's reserve between 3 V and 2.5 V, so that a pack that was run flat can still reach a charger. A cell that has leaked to empty stops every precharge until the server restarts.
 - A leak drains a cell whatever the switches do, even under its floor. Neither a leak nor a bleed heats a cell or changes its voltage, except through the charge that's lost.
 - The inverter's leak acts only while the main switch is open. Once it's closed, the requested current is all that flows, and the capacitor follows the pack's voltage at no cost in charge.
+- If the machine can't keep up with `--speed`, simulated time falls behind. No tick is skipped.

@@ -4,6 +4,7 @@ import tasks
 import server/listener
 import ./cell { Percent }
 import ./factory
+import ./pacing { Speed }
 import ./pack { CellCount }
 import ./state { Shared }
 import ./talk
@@ -14,6 +15,7 @@ data Options is cli.Cli {
   cells: CellCount = 16,  // how many cells are in the string
   charge: Percent = 50,   // about how full the cells start, in percent
   seed: u64 = 1,          // picks how the cells differ
+  speed: Speed = 1,       // simulated seconds for each real one, or 0 to advance by hand
 }
 
 // The exit code is 2 for a bad option, and 1 for any other failure.
@@ -27,6 +29,7 @@ fn main() {
       port => Console.line("listening on {options.listen.line_with_port(port)}"),
       connection => talk.handle_connection(edit connection),
       talk.send_goodbye,
+      background: () => pacing.follow_real_time(options.speed),
     )
     if not has_listened { tasks.quit(1) }
   }

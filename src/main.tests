@@ -4,8 +4,13 @@ import cursor
 import tasks
 import server/scenarios { checkpoint, close, send_sigterm, wait, write_bytes }
 
-fn with_server(options: [Str], scenario: fn()) {
+fn with_running_server(options: [Str], scenario: fn()) {
   scenarios.run(main, settings: ["--listen", "127.0.0.1:8090"] + options, scenario)
+}
+
+// The pack's time moves only when the test advances it.
+fn with_server(options: [Str], scenario: fn()) {
+  with_running_server(["--speed", "0"] + options, scenario)
 }
 
 // Sends one request on the named connection, and returns the body of the reply.
@@ -273,6 +278,27 @@ test "the switches open when the controller goes away, and not when a watcher do
   })
 }
 
+test "the pack connects by itself in real time" with scenarios {
+  with_running_server([], () => {
+    _ = connect("a")
+    wait(2s)
+    expect read_status("a").switches is :precharging
+    wait(1s)
+    expect read_status("a").switches is :connected
+  })
+}
+
+test "simulated time keeps pace with the speed" with scenarios {
+  speed = each(0, 1, 60)
+  with_running_server(["--speed", "{speed}"], () => {
+    first = read_status("a").ticks
+    wait(4_900ms)  // The call took the other 100 ms.
+
+    // A reading is up to one wake of the clock behind.
+    expect (read_status("a").ticks - first - 500 * speed).abs() <= speed
+  })
+}
+
 test "a frame may arrive in pieces, or together with the next" with scenarios {
   with_server(["--cells", "1"], () => {
     whole = write_bytes("a", [0, 1, 0x02], 1s).bytes()
@@ -300,7 +326,7 @@ test "a malformed frame closes the connection" with scenarios {
 }
 
 test "a shutdown doesn't wait for an idle caller" with scenarios {
-  with_server([], () => {
+  with_running_server([], () => {
     _ = read_cells("a")
     since = checkpoint()
     send_sigterm()
