@@ -21,3 +21,4 @@ SPEC.md is a short brief, so these were decided without the owner.
 - A leak drains a cell whatever the switches do, even under its floor. Neither a leak nor a bleed heats a cell or changes its voltage, except through the charge that's lost.
 - The inverter's leak acts only while the main switch is open. Once it's closed, the requested current is all that flows, and the capacitor follows the pack's voltage at no cost in charge.
 - If the machine can't keep up with `--speed`, simulated time falls behind. No tick is skipped.
+- Other callers are served during an advance of more than 500 ticks, so they may see or change the pack partway through it.

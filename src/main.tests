@@ -278,6 +278,14 @@ test "the switches open when the controller goes away, and not when a watcher do
   })
 }
 
+test "callers who advance at once lose no tick" with scenarios {
+  with_server(["--cells", "2"], () => {
+    _ = simulate(only: [], () => tasks.map_index(3, i => advance("caller-{i}", 1_001)))
+    expect read_status("a").ticks == 3_003
+    expect advance("a", 0).ticks == 3_003
+  })
+}
+
 test "the pack connects by itself in real time" with scenarios {
   with_running_server([], () => {
     _ = connect("a")

@@ -1,4 +1,4 @@
-// Moves the simulation along with real time.
+// Moves the simulation along, with real time or at a caller's request.
 import shared_state
 import tasks
 import ./state { Shared }
@@ -9,8 +9,15 @@ pub type Speed = Int where 0 <= it <= 1_000
 
 const wake_interval = 10ms
 
-// Callers wait while a batch runs, so a backlog is worked off a little at a time.
-const max_batch_ticks = 2_000
+// Callers wait while a batch runs, so a long stretch is cut into batches of a few milliseconds.
+const max_batch_ticks = 500
+
+pub fn advance(ticks: Size) {
+  for done in 0..ticks by max_batch_ticks {
+    shared_state.change(Shared, (shared, _) => shared.advance(min(ticks - done, max_batch_ticks)))
+    if not tasks.yield_now() { return }  // The server is stopping.
+  }
+}
 
 pub fn follow_real_time(speed: Speed) {
   if speed == 0 { return }
@@ -19,8 +26,7 @@ pub fn follow_real_time(speed: Speed) {
   var done = 0
   while tasks.sleep(wake_interval) is :woke {
     due = (Clock.monotonic() - start).ms() * speed / units.tick_ms
-    batch = min(due - done, max_batch_ticks)
-    shared_state.change(Shared, (shared, _) => shared.advance(batch))
-    done += batch
+    advance(due - done)
+    done = due
   }
 }

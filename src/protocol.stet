@@ -6,13 +6,12 @@ import ./units { Milliohms }
 
 pub const max_request_size = 16
 
-pub type Request = read_status | read_cells | change(Command)
+pub type Request = read_status | read_cells | advance(ticks: u16) | change(Command)
 
 pub type Command =
   | connect
   | disconnect
   | request_current(milliamps: i32)
-  | advance(ticks: u16)
   | set_condition(index: u8, condition: Condition)
   | set_bus_leak(milliamps: u16)
 
@@ -40,7 +39,7 @@ fn read_request(edit fields: cursor.Cursor) -> Request {
     0x03 => :change(:connect)
     0x04 => :change(:disconnect)
     0x05 => :change(:request_current(i32.wrap(fields.be32())))
-    0x10 => :change(:advance(fields.be16()))
+    0x10 => :advance(fields.be16())
     0x11 => :change(:set_condition(fields.u8(), read_condition(edit fields)))
     0x12 => :change(:set_bus_leak(fields.be16()))
     else => fail Refusal.malformed

@@ -67,7 +67,6 @@ pub fn State.apply(edit self, caller: CallerId, command: Command) fails Refusal 
       if @battery.switches is not :connected(_) { fail Refusal.not_connected }
       @battery.request_current(milliamps)
     }
-    :advance(ticks) => @advance(ticks)
     :set_condition(index, condition) => {
       if index >= @battery.cells.size { fail Refusal.out_of_range }
       @battery.set_condition(index, condition)

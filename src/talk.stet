@@ -3,6 +3,7 @@ import net
 import shared_state
 import tasks
 import server/listener
+import ./pacing
 import ./protocol { Refusal, Request }
 import ./state { CallerId, Shared }
 
@@ -43,13 +44,21 @@ fn read_request(edit connection: listener.Connection) -> Request {
 
 fn answer(caller: CallerId, request: Request) -> List<u8> {
   match request {
-    :read_status => shared_state.read(Shared, shared => protocol.status_frame(shared.battery))
+    :read_status => read_status()
     :read_cells => shared_state.read(Shared, shared => protocol.cells_frame(shared.battery))
+    :advance(ticks) => {
+      pacing.advance(ticks)
+      read_status()
+    }
     :change(command) => shared_state.change(Shared, (shared, _) => {
       shared.apply(caller, command)
       protocol.status_frame(shared.battery)
     })
   }
+}
+
+fn read_status() -> List<u8> {
+  shared_state.read(Shared, shared => protocol.status_frame(shared.battery))
 }
 
 // The listener calls this whenever a connection ends, unless handle_connection returned normally.

@@ -1,0 +1,99 @@
+// Runs the built server at its largest: the longest string, the top speed, the longest advance and
+// many callers. It starts in an empty folder, with the program in PROGRAM and a free port in PORT.
+import error
+import exec
+import net
+import settings
+
+const cell_count = 255
+const status_size = 51
+const reading_size = 47
+
+fn send(caller: net.Conn, request: [u8]) {
+  caller.add(concat([u16(request.size).be_bytes(), request]))
+}
+
+// Returns the body of a reply that has to be a success.
+fn receive(caller: net.Conn) -> List<u8> {
+  var frame = List<u8>()
+  loop {
+    frame.extend(caller.next() else panic("the server hung up"))
+    if frame.be16(0) is some(size) and frame.size == size + 2 { break }
+  }
+
+  if frame[2] != 0 { panic("refused with code {frame[2]}") }
+  copy frame[2..]
+}
+
+fn call(caller: net.Conn, request: [u8]) -> List<u8> {
+  send(caller, request)
+  receive(caller)
+}
+
+fn u32_at(body: [u8], at: Int) -> Int { Int(body.be32(at) else panic("the reply is short")) }
+fn u64_at(body: [u8], at: Int) -> Int { Int(body.be64(at) else panic("the reply is short")) }
+
+fn check_cells(body: [u8]) {
+  if body.size != status_size + 1 + cell_count * reading_size { panic("the size is wrong") }
+
+  through_string = u64_at(body, 35) - u64_at(body, 43)
+  for reading in body[status_size + 1..].chunks(reading_size) {
+    if u32_at(reading, 1) > 4_200_000 { panic("a cell is over its ceiling") }
+
+    lost = u64_at(reading, 31) + u64_at(reading, 39)
+    if u64_at(reading, 15) != u64_at(reading, 23) + through_string - lost {
+      panic("a cell's charge doesn't add up")
+    }
+  }
+}
+
+fn with_server(speed: Int, check: fn(net.Port) fails error.Error) {
+  program = Env.get("PROGRAM") else panic("PROGRAM isn't set")
+  port = settings.port("PORT") else panic("PORT isn't set")
+  command = exec.any_program(program, [
+    "--listen=127.0.0.1:{port}",
+    "--cells={cell_count}",
+    "--charge=90",
+    "--speed={speed}",
+  ])
+  :started(server) = exec.start(command, exec.Start { output: :pipe, error: :inherit })
+    else panic("the server didn't start")
+  if Exec.stream(server, :output)?.next() is none { panic("the server didn't start") }
+
+  check(port)
+  if exec.stop(server, :term, 10s) is not :exited(0) { panic("the server didn't stop cleanly") }
+}
+
+fn check_many_polls_of_a_full_pack(port: net.Port) {
+  inverter = net.connect("127.0.0.1", port)
+  _ = call(inverter, [0x03])
+  if call(inverter, [0x10, 0x01, 0xf4])[1] != 2 { panic("the pack didn't connect") }
+  _ = call(inverter, [0x05, 0x7f, 0xff, 0xff, 0xff])
+  _ = call(inverter, [0x10, 0xff, 0xff])
+
+  var watchers = List<net.Conn>()
+  for _ in 0..200 { watchers.push(net.connect("127.0.0.1", port)) }
+  for caller in watchers { send(caller, [0x02]) }
+  for caller in watchers { check_cells(receive(caller)) }
+}
+
+// If an advance held up other callers, every poll would see a whole number of them.
+fn check_polls_during_long_advances(port: net.Port) {
+  watcher = net.connect("127.0.0.1", port)
+  var rigs = List<net.Conn>()
+  for _ in 0..4 { rigs.push(net.connect("127.0.0.1", port)) }
+  for rig in rigs { send(rig, [0x10, 0xff, 0xff]) }
+
+  var ticks = 0, has_seen_partway = false
+  while ticks < rigs.size * 0xffff {
+    ticks = u64_at(call(watcher, [0x01]), 3)
+    if ticks % 0xffff != 0 { has_seen_partway = true }
+  }
+
+  if not has_seen_partway { panic("an advance held up the polls") }
+}
+
+fn main() {
+  with_server(1_000, check_many_polls_of_a_full_pack)
+  with_server(0, check_polls_during_long_advances)
+}
