@@ -50,6 +50,10 @@ pub type Cell {
 }
   where 0 <= charge <= capacity_mah * units.microcoulombs_per_mah
     and 0 <= initial_charge <= capacity_mah * units.microcoulombs_per_mah
+  // The books can't be made to balance by changing where they began.
+  claim every method {
+    @initial_charge == old @initial_charge and @capacity_mah == old @capacity_mah
+  }
 
 pub fn Cell.new(capacity_mah: CapacityMah, condition: Condition, percent: Percent) -> Cell {
   charge = capacity_mah * (units.microcoulombs_per_mah / 100) * percent
@@ -172,8 +176,9 @@ pub spec fn Cell.can_carry(self, current: Int) -> Bool {
 
 pub fn Cell.tick(edit self, current: Milliamps, is_bleeding: Bool) {
   proved require @can_carry(current)
+  proved require if is_bleeding { current >= 0 and @fullness() >= min_fullness_to_bleed }
   claim @accounted_charge() == old @accounted_charge() + current * units.tick_ms
-  claim @initial_charge == old @initial_charge
+  claim 0 <= @leaked - old @leaked <= @condition.leak_milliamps * units.tick_ms
   claim @bled == old @bled + if is_bleeding { bleed_milliamps * units.tick_ms } else { 0 }
 
   @charge += current * units.tick_ms

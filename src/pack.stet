@@ -57,6 +57,8 @@ pub type Pack {
 pub fn Pack.new(take cells: Cells) -> Pack {
   proved require every one in cells { one.accounted_charge() == 0 }
 
+  claim result.switches is :open(_) and result.capacitor_voltage == 0
+
   Pack { cells }
 }
 
@@ -154,6 +156,8 @@ pub fn Pack.bleeding(self) -> List<Bool> {
       or (one.fullness() >= 800_000
         and any other in @cells { other.fullness() + 5_000 < one.fullness() })
   }
+
+  claim @current() >= 0 or not result.has(true)
 
   is_discharging = @current() < 0
   emptiest = lowest(@cells, one => one.fullness())
