@@ -24,7 +24,11 @@ pub fn handle_connection(edit connection: listener.Connection) {
   session = Session { caller: shared_state.change(Shared, (shared, _) => shared.join()) }
   loop {
     connection.mark_idle()  // A shutdown doesn't wait for a connection that is between requests.
-    reply = answer(session.caller, read_request(edit connection)) catch Refusal(refusal) {
+    reply = {
+      request = read_request(edit connection)
+      if request is :advance(_) { connection.flush() }  // Earlier replies needn't wait for it.
+      answer(session.caller, request)
+    } catch Refusal(refusal) {
       connection.send(protocol.refusal_frame(refusal))
 
       // The caller may be speaking some other protocol.
