@@ -3,6 +3,7 @@
 ## Open questions
 SPEC.md is a short brief, so these were decided without the owner.
 - **What happens to a caller who asks for more than the limit?** The current is held to the limit, and each reply shows both numbers. A real pack can't do that and would trip. Refusing was ruled out, since the limits move between a poll and the next request.
+- **Which cell is nearest its ceiling?** The one that would reach it at the lowest current. That's the fullest, unless another has enough extra resistance, in which case the limit is lower still.
 - **Who controls the pack when there are several callers?** The one whose request started the precharge. Anyone may poll, open the switches or inject a failure, since there's no sign-in.
 - **Should the pack survive a restart?** It doesn't. The same options always give the same fresh pack.
 
@@ -17,7 +18,7 @@ SPEC.md is a short brief, so these were decided without the owner.
 
 ## Other rules
 - Asking to connect again, as the controller, changes nothing. Nor does a disconnect while the switches are open, so a fault stays on show until the next connect.
-- A precharge may use a cell's reserve between 3 V and 2.5 V, so that a pack that was run flat can still reach a charger. A cell that has leaked to empty stops every precharge until the server restarts.
+- A precharge may use a cell's reserve between 3 V and 2.5 V, so that a pack that was run flat can still reach a charger. A cell that has leaked to empty can't supply a precharge, and only a restart replaces it.
 - A leak drains a cell whatever the switches do, even under its floor. Neither a leak nor a bleed heats a cell or changes its voltage, except through the charge that's lost.
 - The inverter's leak acts only while the main switch is open. Once it's closed, the requested current is all that flows, and the capacitor follows the pack's voltage at no cost in charge.
 - If the machine can't keep up with `--speed`, simulated time falls behind. No tick is skipped.

@@ -105,10 +105,10 @@ For 0x02, a u8 count follows, and then 47 bytes for each cell:
 ## What's proved
 These hold for any cells, requests and injected failures.
 - The main switch closes only from a precharge, with the capacitor within 20 mV per cell of the string's resting voltage. Until then, the capacitor gains no more charge than the cells gave it.
-- While connected, each limit is the lowest of the cells' own. A cell's own is the largest current that keeps it within its rating, its voltage bound, and full and empty. Otherwise both limits are 0.
+- While connected, each limit is the lowest of the cells' own. A cell's own is the largest current that keeps it within its rating, its voltage bound, and full and empty, or 0 if none does. Both limits are 0 while the main switch is open.
 - While connected, the current is the requested one held to those limits. While the switches are open, it's 0.
 - No cell goes over 4.2 V. The inverter pulls none under 3 V, and a precharge none under 2.5 V. None is charged at or beyond 0 or 50 °C, and the string carries nothing if one is at or beyond −20 or 60 °C.
-- For every cell, `charge = initial + charged − discharged − bled − leaked`, to the microcoulomb. Each tick adds exactly the current that was on show to those totals, and a cell leaks no faster than it was told to.
+- For every cell, `charge = initial + charged − discharged − bled − leaked`, to the microcoulomb. Each tick moves exactly 10 ms of the current that was on show, and a cell leaks no faster than it was told to.
 - A cell is bled only if it's at least 80% full and over half a percent fuller than another, and never during a discharge.
 - Only the controller's request for current is accepted, nobody takes control until the switches have opened, and ending the controller's session opens them.
 
