@@ -46,6 +46,17 @@ pub type Pack {
     }
   }
 
+  // A caller sees the same. The switch closes with no current flowing, and the voltage that's shown
+  // for the inverter steps up by no more than that gap and what the last tick's charge adds.
+  claim every method {
+    if old @switches is not :connected(_) and @switches is :connected(_) {
+      @current() == 0
+        and @bus_voltage() == @voltage()
+        and @bus_voltage() - old @bus_voltage()
+          <= 20_000 * @cells.size + 100 * (@discharged - old @discharged)
+    }
+  }
+
   // Until then, the capacitor gains no more than the cells gave it.
   claim every method {
     if old @switches is not :connected(_) {
@@ -95,12 +106,19 @@ pub fn Pack.current(self) -> Milliamps {
 
 // The voltage on the pack's side of the main switch.
 pub fn Pack.voltage(self) -> Microvolts {
+  claim result == @cells.sum(one => one.voltage(@current()))
+  claim if @current() == 0 { result == @cells.sum(one => one.resting_voltage()) }
+
   current = @current()
   @cells.sum(one => one.voltage(current))
 }
 
 // The voltage on the inverter's side of the main switch.
 pub fn Pack.bus_voltage(self) -> Microvolts {
+  // The rules on the capacitor are about the number that a caller is shown.
+  claim if @switches is not :connected(_) { result == @capacitor_voltage }
+  claim if @switches is :connected(_) { result == @voltage() }
+
   if @switches is :connected(_) { @voltage() } else { @capacitor_voltage }
 }
 
