@@ -73,8 +73,6 @@ pub fn Cell.resting_voltage(self) -> Microvolts { resting_voltage_at(@fullness()
 
 // The voltage at the terminals while `current` flows through the string.
 pub fn Cell.voltage(self, current: Milliamps) -> Microvolts {
-  claim result - @resting_voltage() == current * @condition.resistance
-
   @resting_voltage() + current * @condition.resistance
 }
 

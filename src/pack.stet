@@ -65,6 +65,12 @@ pub type Pack {
     }
   }
 
+  // No request moves the capacitor, so opening the switches leaves it where it was. While the main
+  // switch stays closed, it follows the pack.
+  claim every method except [tick] {
+    if @switches is not :connected(_) { @bus_voltage() == old @bus_voltage() }
+  }
+
 pub fn Pack.new(take cells: Cells) -> Pack {
   proved require every one in cells { one.accounted_charge() == 0 }
 
@@ -78,6 +84,7 @@ pub fn Pack.new(take cells: Cells) -> Pack {
 // The current through every cell. It's worked out from the cells as they are now, so it's never
 // stale.
 pub fn Pack.current(self) -> Milliamps {
+  claim never panics
   claim if @switches is :open(_) { result == 0 }
 
   // **Obedience.** The inverter gets what it asked for, or else the limit.
@@ -106,7 +113,8 @@ pub fn Pack.current(self) -> Milliamps {
 
 // The voltage on the pack's side of the main switch.
 pub fn Pack.voltage(self) -> Microvolts {
-  claim result == @cells.sum(one => one.voltage(@current()))
+  claim never panics
+  claim result == @cells.sum(one => one.resting_voltage() + @current() * one.condition.resistance)
   claim if @current() == 0 { result == @cells.sum(one => one.resting_voltage()) }
 
   current = @current()
@@ -198,12 +206,14 @@ pub fn Pack.request_current(edit self, requested: i32) {
 
 // A fault stays on show until the next `connect`.
 pub fn Pack.disconnect(edit self) {
-  claim @switches is :open(_)
+  claim @switches is :open(_) and @fault() == old @fault()
 
   if @switches is not :open(_) { @open(none) }
 }
 
 fn Pack.open(edit self, fault: Fault?) {
+  claim if old @current() == 0 { @voltage() == old @voltage() }
+
   @capacitor_voltage = @bus_voltage()
   @switches = :open(fault)
 }
@@ -229,6 +239,9 @@ pub fn Pack.tick(edit self) {
   claim every index, one in @cells {
     (one.bled != (old @cells)[index].bled) == (old @bleeding())[index]
   }
+
+  // A fault that opens the main switch leaves the capacitor at the pack's voltage.
+  claim if old @switches is :connected(_) { @bus_voltage() == @voltage() }
 
   current = @current()
   bleeding = @bleeding()

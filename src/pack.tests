@@ -226,6 +226,36 @@ test "a cell that's too hot or cold opens the switches, and keeps them open" {
   }
 }
 
+test "a fault leaves the capacitor at the pack's voltage, where the next precharge starts" {
+  // The pack's voltage moves well away from the one at which the switch closed.
+  var battery = connected_pack(List.filled(4, healthy_cell(1_000, 5, 50)))
+  battery.request_current(each(-1_000, 1_000))
+  battery.run(10m)
+  battery.set_condition(2, Condition { ..healthy(5), ambient_celsius: 60 })
+  at_rest = battery.voltage()
+  expect (at_rest - 4 * 3_800_000).abs() > 400_000
+
+  battery.tick()
+  expect battery.switches == :open(:temperature) and battery.bus_voltage() == at_rest
+
+  battery.set_condition(2, healthy(5))
+  battery.connect()
+  expect battery.current() == 0
+  battery.tick()
+  expect battery.switches == :connected(0)
+}
+
+test "a fault during a precharge leaves the capacitor as far as it had filled" {
+  var battery = even_pack(4, 50)
+  battery.connect()
+  battery.run(500ms)
+  filled = battery.bus_voltage()
+  battery.set_condition(2, Condition { ..healthy(5), ambient_celsius: 60 })
+  battery.tick()
+  expect battery.switches == :open(:temperature)
+  expect battery.bus_voltage() == filled - filled.ceil_div(500)  // It has drained for one tick.
+}
+
 test "a cell that heats itself is derated, and doesn't trip the pack" {
   var battery = connected_pack([healthy_cell(100_000, 10, 95)])
   battery.request_current(-200_000)
