@@ -85,6 +85,14 @@ pub spec fn Cell.accounted_charge(self) -> Microcoulombs {
   @charge - @initial_charge + @bled + @leaked
 }
 
+pub spec fn Cell.has_same_books_as(self, other: Cell) -> Bool {
+  @capacity_mah == other.capacity_mah
+    and @initial_charge == other.initial_charge
+    and @charge == other.charge
+    and @bled == other.bled
+    and @leaked == other.leaked
+}
+
 fn resting_voltage_at(fullness: Fullness) -> Microvolts {
   claim 2_800_000 <= result <= 4_200_000
 
@@ -174,12 +182,26 @@ pub spec fn Cell.can_carry(self, current: Int) -> Bool {
   0 <= @charge + current * units.tick_ms <= @capacity()
 }
 
+// Whether the books moved by just 10 ms of `current`, of a 100 mA bleed and of the leak that the
+// cell was given. The leak falls short only if it has emptied the cell.
+pub spec fn Cell.is_a_tick_after(self, before: Cell, current: Int, is_bleeding: Bool) -> Bool {
+  bleed = @bled - before.bled
+  leak = @leaked - before.leaked
+  whole_leak = before.condition.leak_milliamps * 10
+  @capacity_mah == before.capacity_mah
+    and @initial_charge == before.initial_charge
+    and @condition == before.condition
+    and @charge == before.charge + current * 10 - bleed - leak
+    and bleed == (if is_bleeding { 100 * 10 } else { 0 })
+    and 0 <= leak <= whole_leak
+    and (leak == whole_leak or @charge == 0)
+}
+
 pub fn Cell.tick(edit self, current: Milliamps, is_bleeding: Bool) {
   proved require @can_carry(current)
   proved require if is_bleeding { current >= 0 and @fullness() >= min_fullness_to_bleed }
   claim @accounted_charge() == old @accounted_charge() + current * units.tick_ms
-  claim 0 <= @leaked - old @leaked <= @condition.leak_milliamps * units.tick_ms
-  claim @bled == old @bled + if is_bleeding { bleed_milliamps * units.tick_ms } else { 0 }
+  claim @is_a_tick_after(old self, current, is_bleeding)
 
   @charge += current * units.tick_ms
 

@@ -198,6 +198,36 @@ test "a nearly full pack balances itself with nobody connected" with scenarios {
   })
 }
 
+fn read_books(connection: Str) -> List<(Int, Int, Int)> {
+  read_cells(connection).map(it => (it.charge, it.bled, it.leaked))
+}
+
+test "no request but an advance moves time or charge" with scenarios {
+  requests: List<List<u8>> = [
+    [0x01],
+    [0x02],
+    [0x03],
+    current_request(-5_000),
+    [0x11, 1, 0, 9, 30, 0xff, 0xff],
+    [0x12, 0xff, 0xff],
+    [0x04],
+    [0x03],
+  ]
+  with_server(["--charge", "90"], () => {
+    _ = connect("a")
+    _ = advance("a", 300)
+    books = read_books("a")
+    for request in requests {
+      expect call("a", request)[0] == 0
+      expect read_books("a") == books and read_status("a").ticks == 300
+    }
+
+    close("a")
+    wait(1s)
+    expect read_books("b") == books and read_status("b").ticks == 300
+  })
+}
+
 test "a failed precharge says why" with scenarios {
   (failure, fault) =
     each((concat([[0x12, 1, 0]]), 1), (concat([[0x11, 0, 0xff, 0xff, 25, 0, 0]]), 2))

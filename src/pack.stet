@@ -36,6 +36,9 @@ pub type Pack {
   // **Accounting.** Each cell holds exactly what it began with, plus what came in, less what left.
   claim every one in @cells { one.accounted_charge() == @charged - @discharged }
 
+  // Only time moves charge, so no request can shift any between the columns of the books.
+  claim every method except [tick] { @has_same_books_as(old self) }
+
   // **Precharge.** The main switch closes only after a precharge, with its two sides within 20 mV
   // for each cell.
   claim every method {
@@ -77,6 +80,15 @@ pub fn Pack.new(take cells: Cells) -> Pack {
   claim result.switches is :open(_) and result.capacitor_voltage == 0
 
   Pack { cells }
+}
+
+// Whether no time has passed and no charge has moved.
+pub spec fn Pack.has_same_books_as(self, other: Pack) -> Bool {
+  @ticks == other.ticks
+    and @charged == other.charged
+    and @discharged == other.discharged
+    and @cells.size == other.cells.size
+    and every index, one in @cells { one.has_same_books_as(other.cells[index]) }
 }
 
 // ## Readings
@@ -235,9 +247,11 @@ pub fn Pack.tick(edit self) {
   claim @charged == old @charged + max(old @current(), 0) * units.tick_ms
   claim @discharged == old @discharged + max(-(old @current()), 0) * units.tick_ms
 
-  // Just the cells that were shown as bleeding are bled.
+  // So does each cell. Just those that were shown as bleeding are bled, and each leaks as it was
+  // told to.
+  claim @ticks == old @ticks + 1 and @cells.size == old @cells.size
   claim every index, one in @cells {
-    (one.bled != (old @cells)[index].bled) == (old @bleeding())[index]
+    one.is_a_tick_after((old @cells)[index], old @current(), (old @bleeding())[index])
   }
 
   // A fault that opens the main switch leaves the capacitor at the pack's voltage.

@@ -14,6 +14,8 @@ pub type State {
   callers_seen: Int = 0,
   connected_by: CallerId? = none,  // Who started the latest precharge.
 }
+  // Only time moves charge. No request does, and nor does a caller's coming or going.
+  claim every method except [advance] { @battery.has_same_books_as(old @battery) }
 
 pub fn new(take battery: Pack) -> SharedState<State> { shared_state.new(State { battery }) }
 
@@ -76,5 +78,7 @@ pub fn State.apply(edit self, caller: CallerId, command: Command) fails Refusal 
 }
 
 pub fn State.advance(edit self, ticks: Size) {
+  claim @battery.ticks == old @battery.ticks + ticks
+
   for _ in 0..ticks { @battery.tick() }
 }
