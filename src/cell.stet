@@ -136,9 +136,9 @@ pub spec fn Cell.may_take(self, current: Int) -> Bool {
     and @can_carry(current)
 }
 
-pub spec fn Cell.may_give(self, current: Int) -> Bool {
+pub spec fn Cell.may_give(self, current: Int, floor: Int) -> Bool {
   current <= @rated_discharge()
-    and @resting_voltage() - current * @condition.resistance >= 3_000_000
+    and @resting_voltage() - current * @condition.resistance >= floor
     and @can_carry(-current)
 }
 
@@ -153,13 +153,19 @@ pub fn Cell.charge_limit(self) -> Milliamps {
 
 pub fn Cell.discharge_limit(self) -> Milliamps {
   // It's the largest current that the cell may give, or 0 if the cell is under its floor.
-  claim result >= 0 and (result == 0 or @may_give(result)) and not @may_give(result + 1)
+  claim result >= 0 and (result == 0 or @may_give(result, floor: 3_000_000))
+  claim not @may_give(result + 1, floor: 3_000_000)
 
   @supply_limit(floor_voltage)
 }
 
 // The most that the cell may give to a precharge.
-pub fn Cell.precharge_limit(self) -> Milliamps { @supply_limit(precharge_floor_voltage) }
+pub fn Cell.precharge_limit(self) -> Milliamps {
+  claim result >= 0 and @may_give(result, floor: 2_500_000)
+  claim not @may_give(result + 1, floor: 2_500_000)
+
+  @supply_limit(precharge_floor_voltage)
+}
 
 fn Cell.supply_limit(self, floor: Microvolts) -> Milliamps {
   by_voltage = max(@resting_voltage() - floor, 0) / @condition.resistance

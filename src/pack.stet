@@ -104,6 +104,18 @@ pub fn Pack.current(self) -> Milliamps {
     result == max(-@discharge_limit(), min(Int(requested), @charge_limit()))
   }
 
+  // **Gentleness.** A precharge takes what Ohm's law lets through the 50 Ω resistor and the cells,
+  // rounded up to a milliamp, or nothing if a cell can't supply that.
+  claim if @switches is :precharging(_) {
+    spec drive = max(@cells.sum(one => one.resting_voltage()) - @capacitor_voltage, 0)
+    spec resistance = 50_000 + @cells.sum(one => Int(one.condition.resistance))
+    spec wanted = drive.ceil_div(resistance)
+    result == if every one in @cells { wanted <= one.precharge_limit() } { -wanted } else { 0 }
+  }
+
+  // So there's no inrush. Even a dead short takes no more than 4.2 V / 50 Ω for each cell.
+  claim if @switches is not :connected(_) { -84 * @cells.size <= result <= 0 }
+
   // **No harm.** Whatever is asked, no cell goes over 4.2 V, or past full or empty. Nor is one
   // pulled under 3 V by the inverter, or under 2.5 V by a precharge.
   claim every one in @cells { one.voltage(result) <= 4_200_000 and one.can_carry(result) }

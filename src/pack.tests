@@ -40,6 +40,20 @@ test "the main switch closes once the capacitor has filled, for a string of any 
   expect battery.cells.all(one => one.initial_charge - one.charge == battery.discharged)
 }
 
+test "a precharge into a short takes only what the resistor lets through" {
+  (count, milliamps) = each((1, 84), (16, 1_342), (255, 20_888))
+  var battery = even_pack(count, 100)
+  battery.set_bus_leak(65_535)
+  battery.connect()
+  expect battery.current() == -milliamps
+  while battery.switches is :precharging(_) {
+    expect battery.bus_voltage() == 0 and -milliamps <= battery.current() < 0
+    battery.tick()
+  }
+
+  expect battery.switches == :open(:precharge_timeout)
+}
+
 test "asking again doesn't restart a precharge or open the main switch" {
   var battery = even_pack(4, 50)
   for _ in 0..4 {
