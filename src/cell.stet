@@ -66,7 +66,12 @@ pub fn Cell.set_condition(edit self, condition: Condition) { @condition = condit
 
 pub fn Cell.capacity(self) -> Microcoulombs { @capacity_mah * units.microcoulombs_per_mah }
 
-pub fn Cell.fullness(self) -> Fullness { @charge * 1_000_000 / @capacity() }
+pub fn Cell.fullness(self) -> Fullness {
+  // A millionth of a milliamp-hour is 3.6 µC, and the result is rounded down.
+  claim 36 * result * @capacity_mah <= 10 * @charge < 36 * (result + 1) * @capacity_mah
+
+  @charge * 1_000_000 / @capacity()
+}
 
 // The voltage with no current flowing.
 pub fn Cell.resting_voltage(self) -> Microvolts { resting_voltage_at(@fullness()) }

@@ -196,6 +196,15 @@ test "bleeding pauses for a discharge, and for a hot cell" {
   expect battery.bleeding() == [false, false]
 }
 
+test "a cell is bled only between 0 and 50 degrees" {
+  (ambient_celsius, is_bled) =
+    each((-128, false), (-1, false), (0, false), (1, true), (49, true), (50, false), (127, false))
+  var battery = Pack([95, 90, 95].map(percent => healthy_cell(20_000, 5, percent)))
+  battery.set_condition(0, Condition { ..healthy(5), ambient_celsius })
+  battery.run(1s)
+  expect battery.cells.map(one => one.bled) == [if is_bled { 100_000 } else { 0 }, 0, 100_000]
+}
+
 test "on a charger, balancing lets every cell fill" {
   var battery = connected_pack([healthy_cell(1_000, 20, 90), healthy_cell(1_200, 30, 82)])
   battery.request_current(1_000)
