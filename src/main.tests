@@ -308,6 +308,42 @@ test "the switches open when the controller goes away, and not when a watcher do
   })
 }
 
+test "a controller who stops partway through a frame or a precharge loses the pack" with scenarios {
+  ticks = each(u16(100), u16(300))
+  with_server([], () => {
+    _ = connect("inverter")
+    _ = advance("inverter", ticks)
+    _ = write_bytes("inverter", [0, 5, 0x05], 1s)
+    if each(true, false) {
+      close("inverter")
+      wait(1s)
+    } else {
+      wait(58s)
+      expect read_status("watcher").switches is not :open
+      wait(2s)
+    }
+
+    expect read_status("newcomer").switches is :open
+  })
+}
+
+test "a former controller has no hold on the next one's pack" with scenarios {
+  with_server([], () => {
+    _ = connect("former")
+    _ = advance("former", 300)
+    _ = request_current("former", 9_000)
+    _ = disconnect("next")
+    _ = connect("next")
+    expect advance("next", 500) is Status { switches: :connected, requested: 0, .. }
+    _ = request_current("next", -7)
+
+    expect call("former", current_request(9_000)) == [3]
+    close("former")
+    wait(1s)
+    expect read_status("next") is Status { switches: :connected, current: -7, .. }
+  })
+}
+
 test "callers who advance at once lose no tick" with scenarios {
   with_server(["--cells", "2"], () => {
     _ = simulate(only: [], () => tasks.map_index(3, i => advance("caller-{i}", 1_001)))

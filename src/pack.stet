@@ -91,6 +91,17 @@ pub spec fn Pack.has_same_books_as(self, other: Pack) -> Bool {
     and every index, one in @cells { one.has_same_books_as(other.cells[index]) }
 }
 
+// Whether the switches have at most gone on by themselves: nothing has begun a precharge, and the
+// current that's asked for is the same, or 0 if the main switch has closed since.
+pub spec fn Pack.has_no_new_request_since(self, before: Pack) -> Bool {
+  match @switches {
+    :open(_) => true
+    :precharging(_) => before.switches is :precharging(_)
+    :connected(requested) =>
+      @switches == before.switches or (requested == 0 and before.switches is :precharging(_))
+  }
+}
+
 // ## Readings
 
 // The current through every cell. It's worked out from the cells as they are now, so it's never
@@ -277,6 +288,8 @@ pub fn Pack.tick(edit self) {
   claim every index, one in @cells {
     one.is_a_tick_after((old @cells)[index], old @current(), (old @bleeding())[index])
   }
+
+  claim @has_no_new_request_since(old self)
 
   // A fault that opens the main switch leaves the capacitor at the pack's voltage.
   claim if old @switches is :connected(_) { @bus_voltage() == @voltage() }

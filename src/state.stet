@@ -17,9 +17,27 @@ pub type State {
   // Only time moves charge. No request does, and nor does a caller's coming or going.
   claim every method except [advance] { @battery.has_same_books_as(old @battery) }
 
-pub fn new(take battery: Pack) -> SharedState<State> { shared_state.new(State { battery }) }
+  // The switches are never closed with nobody in control.
+  claim @battery.switches is :open(_) or @connected_by is not none
+
+  // Only a request takes control, starts a precharge or sets a current.
+  claim every method except [apply] {
+    @connected_by == old @connected_by and @battery.has_no_new_request_since(old @battery)
+  }
+
+  // No id is given out twice, so a newcomer can't pass for the controller.
+  claim every method except [join] { @callers_seen == old @callers_seen }
+
+pub fn new(take battery: Pack) -> SharedState<State> {
+  proved require battery.switches is :open(_)
+
+  shared_state.new(State { battery })
+}
 
 pub fn State.join(edit self) -> CallerId {
+  claim @callers_seen == old @callers_seen + 1 and result == CallerId(@callers_seen)
+  claim identical(@battery, old @battery)
+
   @callers_seen += 1
   CallerId(@callers_seen)
 }
@@ -37,6 +55,8 @@ pub fn State.leave(edit self, caller: CallerId) {
 
 // The caller who connected the pack controls it until the switches open.
 fn State.controller(self) -> CallerId? {
+  claim (result is none) == (@battery.switches is :open(_))
+
   if @battery.switches is :open(_) { none } else { @connected_by }
 }
 
@@ -47,6 +67,25 @@ fn State.check_not_in_use(self, caller: CallerId) fails Refusal {
 pub fn State.apply(edit self, caller: CallerId, command: Command) fails Refusal {
   // Nobody takes control from another caller without the switches opening first.
   claim if old @controller() is some(owner) { @connected_by == owner }
+
+  // A refusal changes nothing.
+  claim if fails { identical(self, old self) }
+
+  // A free pack goes to whoever asks for it. Asking again changes nothing.
+  claim if command is :connect {
+    if old @battery.switches is :open(_) {
+      succeeds and @battery.switches == :precharging(0) and @controller() == caller
+    } else {
+      succeeds == (old @controller() == caller) and identical(self, old self)
+    }
+  }
+
+  // Anyone can open the switches.
+  claim if command is :disconnect { succeeds and @battery.switches is :open(_) }
+
+  // No other kind of request touches them, or the current that was asked for.
+  claim command is :connect | :disconnect | :request_current(_)
+    or @battery.switches == old @battery.switches
 
   // Only the controller sets the current.
   claim if command is :request_current(milliamps) {
