@@ -60,7 +60,13 @@ pub type Pack {
     }
   }
 
-  // Until then, the capacitor gains no more than the cells gave it.
+  // A precharge ends within 5 s. `tick` counts its ticks, and nothing else sets the count back.
+  claim if @switches is :precharging(ticks) { ticks * units.tick_ms < 5_000 }
+  claim every method except [tick] {
+    if old @switches is :precharging(_) { @switches is :open(_) or @switches == old @switches }
+  }
+
+  // Until the main switch closes, the capacitor gains no more than the cells gave it.
   claim every method {
     if old @switches is not :connected(_) {
       (@capacitor_voltage - old @capacitor_voltage) * capacitance_millifarads
@@ -115,13 +121,11 @@ pub fn Pack.current(self) -> Milliamps {
     result == max(-@discharge_limit(), min(Int(requested), @charge_limit()))
   }
 
-  // **Gentleness.** A precharge takes what Ohm's law lets through the 50 Ω resistor and the cells,
-  // rounded up to a milliamp, or nothing if a cell can't supply that.
+  // **Gentleness.** A precharge takes what the resistor lets through, or nothing if a cell can't
+  // supply that.
   claim if @switches is :precharging(_) {
-    spec drive = max(@cells.sum(one => one.resting_voltage()) - @capacitor_voltage, 0)
-    spec resistance = 50_000 + @cells.sum(one => Int(one.condition.resistance))
-    spec wanted = drive.ceil_div(resistance)
-    result == if every one in @cells { wanted <= one.precharge_limit() } { -wanted } else { 0 }
+    spec can_supply = can_supply_precharge(@cells, @capacitor_voltage)
+    result == if can_supply { -resistor_current(@cells, @capacitor_voltage) } else { 0 }
   }
 
   // So there's no inrush. Even a dead short takes no more than 4.2 V / 50 Ω for each cell.
@@ -289,7 +293,17 @@ pub fn Pack.tick(edit self) {
     one.is_a_tick_after((old @cells)[index], old @current(), (old @bleeding())[index])
   }
 
-  claim @has_no_new_request_since(old self)
+  // **Temperature.** A cell at or beyond -20 or 60 °C opens the switches, and nothing else here
+  // opens the main switch. Open switches stay as they are, with their fault on show.
+  claim if old @switches is :open(_) {
+    @switches == old @switches
+  } else if any one in @cells { not (-20_000_000 < one.temperature() < 60_000_000) } {
+    @switches == :open(:temperature)
+  } else if old @switches is :precharging(ticks) {
+    @switches == after_precharging(@cells, @capacitor_voltage, ticks + 1)
+  } else {
+    @switches == old @switches
+  }
 
   // A fault that opens the main switch leaves the capacitor at the pack's voltage.
   claim if old @switches is :connected(_) { @bus_voltage() == @voltage() }
@@ -315,6 +329,18 @@ pub fn Pack.tick(edit self) {
 
 // ## Precharge
 
+// What Ohm's law lets through the 50 Ω resistor and the cells, rounded up to a milliamp.
+spec fn resistor_current(cells: [Cell], capacitor_voltage: Int) -> Int {
+  gap = cells.sum(one => one.resting_voltage()) - capacitor_voltage
+  max(gap, 0).ceil_div(50_000 + cells.sum(one => Int(one.condition.resistance)))
+}
+
+spec fn can_supply_precharge(cells: [Cell], capacitor_voltage: Int) -> Bool {
+  every one in cells {
+    resistor_current(cells, capacitor_voltage) <= one.precharge_limit()
+  }
+}
+
 // How far the capacitor is below the string. It uses the resting voltage, since a failing cell's
 // sag would make the gap look smaller than it is.
 fn voltage_gap(cells: Cells, capacitor_voltage: Microvolts) -> Microvolts {
@@ -324,12 +350,31 @@ fn voltage_gap(cells: Cells, capacitor_voltage: Microvolts) -> Microvolts {
 // The current that the resistor lets out of the string, or none if some cell can't supply it. A
 // diode stops it from flowing the other way.
 fn precharge_current(cells: Cells, capacitor_voltage: Microvolts) -> Milliamps? {
+  claim (result is not none) == can_supply_precharge(cells, capacitor_voltage)
+
   resistance = precharge_resistance + cells.sum(one => Int(one.condition.resistance))
   current = max(voltage_gap(cells, capacitor_voltage), 0).ceil_div(resistance)
   if cells.all(one => current <= one.precharge_limit()) { current } else { none }
 }
 
 fn after_precharging(cells: Cells, capacitor_voltage: Microvolts, ticks: Size) -> Switches {
+  proved require capacitor_voltage >= 0
+
+  claim never panics
+
+  // The main switch closes as soon as its sides are close. Otherwise the precharge goes on, until
+  // a cell can't supply it or it has taken 5 s.
+  claim {
+    spec gap = cells.sum(one => one.resting_voltage()) - capacitor_voltage
+    if gap.abs() <= 20_000 * cells.size {
+      result == :connected(0)
+    } else if not can_supply_precharge(cells, capacitor_voltage) {
+      result == :open(:weak_cell)
+    } else {
+      result == if ticks < 500 { :precharging(ticks) } else { :open(:precharge_timeout) }
+    }
+  }
+
   if voltage_gap(cells, capacitor_voltage).abs() <= max_gap_per_cell * cells.size {
     :connected(0)
   } else if precharge_current(cells, capacitor_voltage) is none {
