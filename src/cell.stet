@@ -100,6 +100,8 @@ pub spec fn Cell.has_same_books_as(self, other: Cell) -> Bool {
 
 fn resting_voltage_at(fullness: Fullness) -> Microvolts {
   claim 2_800_000 <= result <= 4_200_000
+  claim (result == 2_800_000) == (fullness == 0)
+    and (result == 4_200_000) == (fullness == 1_000_000)
 
   match fullness {
     0..=49_999 => 2_800_000 + fullness * 10
@@ -118,9 +120,17 @@ pub proof fn a_fuller_cell_has_no_lower_voltage(emptier: Fullness, fuller: Fulln
 // ## Limits
 
 // The cell is rated to fill in an hour, and to empty in half an hour.
-fn Cell.rated_charge(self) -> Milliamps { derated(@capacity_mah, @temperature(), charge_window) }
+fn Cell.rated_charge(self) -> Milliamps {
+  claim result <= @capacity_mah
+  claim if 10_000_000 <= @temperature() <= 40_000_000 { result == @capacity_mah }
+
+  derated(@capacity_mah, @temperature(), charge_window)
+}
 
 fn Cell.rated_discharge(self) -> Milliamps {
+  claim result <= 2 * @capacity_mah
+  claim if -10_000_000 <= @temperature() <= 50_000_000 { result == 2 * @capacity_mah }
+
   derated(2 * @capacity_mah, @temperature(), discharge_window)
 }
 

@@ -188,6 +188,14 @@ pub fn Pack.charge_limit(self) -> Milliamps {
     result == 0
   }
 
+  // Firmware can trust it. At that current no cell is over 4.2 V, or filling in under an hour.
+  claim every one in @cells {
+    one.voltage(result) <= 4_200_000 and result <= one.capacity_mah
+  }
+
+  // One full cell stops all charging, however empty the others are.
+  claim every one in @cells { one.charge < one.capacity() or result == 0 }
+
   if @switches is :connected(_) { lowest(@cells, one => one.charge_limit()) } else { 0 }
 }
 
@@ -198,6 +206,11 @@ pub fn Pack.discharge_limit(self) -> Milliamps {
     any one in @cells { result == one.discharge_limit() }
   } else {
     result == 0
+  }
+
+  // Firmware can trust it. It pulls no cell under 3 V, and empties none in under half an hour.
+  claim every one in @cells {
+    result == 0 or (one.voltage(-result) >= 3_000_000 and result <= 2 * one.capacity_mah)
   }
 
   if @switches is :connected(_) { lowest(@cells, one => one.discharge_limit()) } else { 0 }
