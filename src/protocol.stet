@@ -62,7 +62,11 @@ fn read_condition(edit fields: cursor.Cursor) -> Condition {
 
 pub fn refusal_frame(refusal: Refusal) -> List<u8> { frame([refusal.code]) }
 
-pub fn status_frame(battery: Pack) -> List<u8> { frame(status(battery)) }
+pub fn status_frame(battery: Pack) -> List<u8> {
+  claim result.size == 2 + 51 and result.be16(0) == 51 and shows_status(result[2..], battery)
+
+  frame(status(battery))
+}
 
 // The readings follow a status, so that a caller sees both as they were at one instant.
 pub fn cells_frame(battery: Pack) -> List<u8> {
@@ -86,6 +90,8 @@ pub fn cells_frame(battery: Pack) -> List<u8> {
 }
 
 fn status(battery: Pack) -> List<u8> {
+  claim result.size == 51 and shows_status(result, battery)
+
   var body: List<u8> = [ok_code, switches_code(battery.switches), fault_code(battery.fault())]
   body.put_be64(u64(battery.ticks))
   body.put_be32(u32(battery.voltage()))
@@ -115,3 +121,43 @@ table fault_code(fault: Fault?) -> u8 {
 fn twos_complement(number: Int) -> u32 { u32.wrap(i32(number)) }
 
 fn frame(body: [u8]) -> List<u8> { concat([u16(body.size).be_bytes(), body]) }
+
+// ## What a caller reads
+// These follow the tables in README.md, and share nothing with the code that writes a reply.
+
+spec fn shows_status(body: [u8], battery: Pack) -> Bool {
+  (switches, fault, requested) = match battery.switches {
+    :open(none) => (0, 0, 0)
+    :open(some(:precharge_timeout)) => (0, 1, 0)
+    :open(some(:weak_cell)) => (0, 2, 0)
+    :open(some(:temperature)) => (0, 3, 0)
+    :precharging(_) => (1, 0, 0)
+    :connected(milliamps) => (2, 0, Int(milliamps))
+  }
+
+  body.size >= 51
+    and body[0] == 0
+    and body[1] == switches
+    and body[2] == fault
+    and has_u64(body, 3, battery.ticks)
+    and has_u32(body, 11, battery.voltage())
+    and has_u32(body, 15, battery.bus_voltage())
+    and has_i32(body, 19, battery.current())
+    and has_i32(body, 23, requested)
+    and has_u32(body, 27, battery.charge_limit())
+    and has_u32(body, 31, battery.discharge_limit())
+    and has_u64(body, 35, battery.charged)
+    and has_u64(body, 43, battery.discharged)
+}
+
+spec fn has_u32(body: [u8], at: Int, number: Int) -> Bool {
+  body.be32(at) is some(field) and field == number
+}
+
+spec fn has_i32(body: [u8], at: Int, number: Int) -> Bool {
+  body.be32(at) is some(field) and i32.wrap(field) == number
+}
+
+spec fn has_u64(body: [u8], at: Int, number: Int) -> Bool {
+  body.be64(at) is some(field) and field == number
+}
