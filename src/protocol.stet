@@ -1,6 +1,6 @@
 // The bytes on the wire, which README.md lays out. Every number is big-endian.
 import cursor
-import ./cell { Condition }
+import ./cell { Cell, Condition }
 import ./pack { Fault, Pack, Switches }
 import ./units { Milliohms }
 
@@ -70,11 +70,23 @@ pub fn status_frame(battery: Pack) -> List<u8> {
 
 // The readings follow a status, so that a caller sees both as they were at one instant.
 pub fn cells_frame(battery: Pack) -> List<u8> {
+  claim result.size == 2 + 52 + 47 * battery.cells.size and result.be16(0) == u16(result.size - 2)
+  claim shows_status(result[2..], battery) and result[2 + 51] == battery.cells.size
+  claim every index, one in battery.cells {
+    shows_cell(result, 2 + 52 + 47 * index, one, battery.current(), battery.bleeding()[index])
+  }
+
   var body = status(battery)
   current = battery.current()
   bleeding = battery.bleeding()
   body.push(u8(battery.cells.size))
   for index, one in battery.cells {
+    invariant body.size == 52 + 47 * index
+    invariant shows_status(body, battery) and body[51] == battery.cells.size
+    invariant every done in 0..index {
+      shows_cell(body, 52 + 47 * done, battery.cells[done], current, bleeding[done])
+    }
+
     body.push(if bleeding[index] { 1 } else { 0 })
     body.put_be32(u32(one.voltage(current)))
     body.put_be32(twos_complement(one.temperature().floor_div(1_000)))
@@ -148,6 +160,19 @@ spec fn shows_status(body: [u8], battery: Pack) -> Bool {
     and has_u32(body, 31, battery.discharge_limit())
     and has_u64(body, 35, battery.charged)
     and has_u64(body, 43, battery.discharged)
+}
+
+spec fn shows_cell(body: [u8], at: Int, one: Cell, current: Int, is_bleeding: Bool) -> Bool {
+  0 <= at <= body.size - 47
+    and body[at] == (if is_bleeding { 1 } else { 0 })
+    and has_u32(body, at + 1, one.resting_voltage() + current * one.condition.resistance)
+    and has_i32(body, at + 5, one.temperature().floor_div(1_000))
+    and has_u32(body, at + 9, one.capacity_mah)
+    and body.be16(at + 13) == u16(one.condition.resistance)
+    and has_u64(body, at + 15, one.charge)
+    and has_u64(body, at + 23, one.initial_charge)
+    and has_u64(body, at + 31, one.bled)
+    and has_u64(body, at + 39, one.leaked)
 }
 
 spec fn has_u32(body: [u8], at: Int, number: Int) -> Bool {
