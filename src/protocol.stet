@@ -26,6 +26,9 @@ pub table Refusal | code: u8 {
 const ok_code: u8 = 0
 
 pub fn parse_request(body: [u8]) -> Request fails Refusal {
+  claim never panics
+  claim if succeeds { asks_for(body, result) }
+
   var fields = cursor.new(body)
   request = read_request(edit fields) catch cursor.Error(_) { fail Refusal.malformed }
   if not fields.is_at_end() { fail Refusal.malformed }
@@ -134,8 +137,28 @@ fn twos_complement(number: Int) -> u32 { u32.wrap(i32(number)) }
 
 fn frame(body: [u8]) -> List<u8> { concat([u16(body.size).be_bytes(), body]) }
 
-// ## What a caller reads
-// These follow the tables in README.md, and share nothing with the code that writes a reply.
+// ## What the bytes mean
+// These follow the tables in README.md, and share nothing with the code that reads and writes them.
+
+spec fn asks_for(body: [u8], request: Request) -> Bool {
+  match request {
+    :read_status => body == [0x01]
+    :read_cells => body == [0x02]
+    :change(:connect) => body == [0x03]
+    :change(:disconnect) => body == [0x04]
+    :change(:request_current(milliamps)) =>
+      body.size == 5 and body[0] == 0x05 and has_i32(body, 1, milliamps)
+    :advance(ticks) => body.size == 3 and body[0] == 0x10 and body.be16(1) == ticks
+    :change(:set_condition(index, condition)) => body.size == 7
+      and body[0] == 0x11
+      and body[1] == index
+      and body.be16(2) == u16(condition.resistance)
+      and i8.wrap(body[4]) == condition.ambient_celsius
+      and body.be16(5) == condition.leak_milliamps
+    :change(:set_bus_leak(milliamps)) =>
+      body.size == 3 and body[0] == 0x12 and body.be16(1) == milliamps
+  }
+}
 
 spec fn shows_status(body: [u8], battery: Pack) -> Bool {
   (switches, fault, requested) = match battery.switches {

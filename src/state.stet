@@ -87,6 +87,17 @@ pub fn State.apply(edit self, caller: CallerId, command: Command) fails Refusal 
   claim command is :connect | :disconnect | :request_current(_)
     or @battery.switches == old @battery.switches
 
+  // A failure is injected as it was described, and into just the cell that was named.
+  claim if command is :set_condition(index, _) { succeeds == (index < old @battery.cells.size) }
+  claim every at, one in @battery.cells {
+    one.condition
+      == if command is :set_condition(index, condition) and index == at {
+        condition
+      } else {
+        (old @battery.cells)[at].condition
+      }
+  }
+
   // Only the controller sets the current.
   claim if command is :request_current(milliamps) {
     if old @controller() == caller and old @battery.switches is :connected(_) {
