@@ -11,6 +11,12 @@ const precharge_floor_voltage = 2_500_000
 const nanowatts_per_microdegree = 500
 const warming_ticks = 100_000 / units.tick_ms
 
+// No cell is rated for more than this current, or drops more than this voltage in its resistance.
+// Together they bound how warm one can get.
+const max_milliamps = 200_000
+const max_drop = ceiling_voltage - precharge_floor_voltage
+const max_warming = max_milliamps * max_drop / nanowatts_per_microdegree
+
 // A cell may carry no current at or beyond these temperatures. Its rating rises in a straight line
 // from each end, and is whole from `derating_span` inside.
 data Window { coldest: Microdegrees, hottest: Microdegrees }
@@ -50,6 +56,8 @@ pub type Cell {
 }
   where 0 <= charge <= capacity_mah * units.microcoulombs_per_mah
     and 0 <= initial_charge <= capacity_mah * units.microcoulombs_per_mah
+  claim @bled >= 0 and @leaked >= 0 and @warming <= max_warming
+
   // The books can't be made to balance by changing where they began.
   claim every method {
     @initial_charge == old @initial_charge and @capacity_mah == old @capacity_mah
@@ -220,6 +228,8 @@ pub spec fn Cell.is_a_tick_after(self, before: Cell, current: Int, is_bleeding: 
 
 pub fn Cell.tick(edit self, current: Milliamps, is_bleeding: Bool) {
   proved require @can_carry(current)
+  proved require current.abs() <= max_milliamps
+    and current.abs() * @condition.resistance <= max_drop
   proved require if is_bleeding { current >= 0 and @fullness() >= min_fullness_to_bleed }
   claim @accounted_charge() == old @accounted_charge() + current * units.tick_ms
   claim @is_a_tick_after(old self, current, is_bleeding)

@@ -31,7 +31,10 @@ pub type Pack {
   bus_leak_milliamps: u16 = 0,                 // What a faulty inverter takes from its capacitor.
   capacitor_voltage: Microvolts = 0,           // This isn't used while the main switch is closed.
 }
-  claim @capacitor_voltage >= 0
+  // These are the ranges that let every state fit a reply. The capacitor's is a full string, and a
+  // tick of the largest precharge current.
+  claim 0 <= @capacitor_voltage <= (4_200_000 + 84_000) * @cells.size
+  claim @charged >= 0 and @discharged >= 0
 
   // **Accounting.** Each cell holds exactly what it began with, plus what came in, less what left.
   claim every one in @cells { one.accounted_charge() == @charged - @discharged }

@@ -66,6 +66,7 @@ fn read_condition(edit fields: cursor.Cursor) -> Condition {
 pub fn refusal_frame(refusal: Refusal) -> List<u8> { frame([refusal.code]) }
 
 pub fn status_frame(battery: Pack) -> List<u8> {
+  claim never panics
   claim result.size == 2 + 51 and result.be16(0) == 51 and shows_status(result[2..], battery)
 
   frame(status(battery))
@@ -73,6 +74,7 @@ pub fn status_frame(battery: Pack) -> List<u8> {
 
 // The readings follow a status, so that a caller sees both as they were at one instant.
 pub fn cells_frame(battery: Pack) -> List<u8> {
+  claim never panics
   claim result.size == 2 + 52 + 47 * battery.cells.size and result.be16(0) == u16(result.size - 2)
   claim shows_status(result[2..], battery) and result[2 + 51] == battery.cells.size
   claim every index, one in battery.cells {

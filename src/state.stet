@@ -44,6 +44,7 @@ pub fn State.join(edit self) -> CallerId {
 
 // Nobody is left to obey the limits once the controller has gone.
 pub fn State.leave(edit self, caller: CallerId) {
+  claim never panics
   claim if old @controller() == caller {
     @battery.switches is :open(_)
   } else {
@@ -65,6 +66,8 @@ fn State.check_not_in_use(self, caller: CallerId) fails Refusal {
 }
 
 pub fn State.apply(edit self, caller: CallerId, command: Command) fails Refusal {
+  claim never panics
+
   // Nobody takes control from another caller without the switches opening first.
   claim if old @controller() is some(owner) { @connected_by == owner }
 
