@@ -34,7 +34,7 @@ pub type Pack {
   // These are the ranges that let every state fit a reply. The capacitor's is a full string, and a
   // tick of the largest precharge current.
   claim 0 <= @capacitor_voltage <= (4_200_000 + 84_000) * @cells.size
-  claim @charged >= 0 and @discharged >= 0
+  claim @charged >= 0 and @discharged >= 0 and @charged + @discharged <= 2_000_000 * @ticks
 
   // **Accounting.** Each cell holds exactly what it began with, plus what came in, less what left.
   claim every one in @cells { one.accounted_charge() == @charged - @discharged }
@@ -327,7 +327,12 @@ pub fn Pack.tick(edit self) {
   current = @current()
   bleeding = @bleeding()
   flow = current * units.tick_ms
-  for index, edit one in @cells { one.tick(current, bleeding[index]) }
+  spec charged = @charged
+  prove -200_000 <= current <= 200_000
+  for index, edit one in @cells {
+    prove one.bled + one.leaked <= one.initial_charge + charged
+    one.tick(current, bleeding[index])
+  }
 
   if flow > 0 { @charged += flow } else { @discharged -= flow }
   @ticks += 1
@@ -341,6 +346,16 @@ pub fn Pack.tick(edit self) {
   } else if @switches is :precharging(ticks) {
     @switches = after_precharging(@cells, @capacitor_voltage, ticks + 1)
   }
+}
+
+// Nothing calls this. It's here to prove that no tick panics in the first thousand years of
+// simulated time. The totals only grow, so a limit is needed.
+pub fn tick_in_the_first_millennium(edit battery: Pack) {
+  require battery.ticks * units.tick_ms <= 1_000 * 366 * 86_400_000
+
+  claim never panics
+
+  battery.tick()
 }
 
 // ## Precharge
