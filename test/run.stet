@@ -1,28 +1,37 @@
-// Runs the built server at its largest: the longest string, the top speed, the longest advance and
-// many callers. It starts in an empty folder, with the program in PROGRAM and a free port in PORT.
+// Runs the built server at its largest: the longest string, the top speed, the longest advance,
+// many callers and too many. It starts in an empty folder, with the program in PROGRAM and a free
+// port in PORT.
 import error
 import exec
 import net
 import settings
+import tasks
 
 const cell_count = 255
 const status_size = 51
 const reading_size = 47
+const few_files = 128
 
 fn send(caller: net.Conn, request: [u8]) {
   caller.add(concat([u16(request.size).be_bytes(), request]))
 }
 
-// Returns the body of a reply that has to be a success.
-fn receive(caller: net.Conn) -> List<u8> {
+// Returns the body of the next reply.
+fn receive_any(caller: net.Conn) -> List<u8> {
   var frame = List<u8>()
   loop {
     frame.extend(caller.next() else panic("the server hung up"))
     if frame.be16(0) is some(size) and frame.size == size + 2 { break }
   }
 
-  if frame[2] != 0 { panic("refused with code {frame[2]}") }
   copy frame[2..]
+}
+
+// Returns the body of a reply that has to be a success.
+fn receive(caller: net.Conn) -> List<u8> {
+  body = receive_any(caller)
+  if body[0] != 0 { panic("refused with code {body[0]}") }
+  body
 }
 
 fn call(caller: net.Conn, request: [u8]) -> List<u8> {
@@ -47,7 +56,11 @@ fn check_cells(body: [u8]) {
   }
 }
 
-fn with_server(speed: Int, check: fn(net.Port) fails error.Error) {
+fn with_server(
+  speed: Int,
+  limits: List<exec.ResourceLimit>,
+  check: fn(net.Port) fails error.Error,
+) {
   program = Env.get("PROGRAM") else panic("PROGRAM isn't set")
   port = settings.port("PORT") else panic("PORT isn't set")
   command = exec.any_program(program, [
@@ -56,7 +69,7 @@ fn with_server(speed: Int, check: fn(net.Port) fails error.Error) {
     "--charge=90",
     "--speed={speed}",
   ])
-  :started(server) = exec.start(command, exec.Start { output: :pipe, error: :inherit })
+  :started(server) = exec.start(command, exec.Start { output: :pipe, error: :inherit, limits })
     else panic("the server didn't start")
   if Exec.stream(server, :output)?.next() is none { panic("the server didn't start") }
 
@@ -93,7 +106,49 @@ fn check_polls_during_long_advances(port: net.Port) {
   if not has_seen_partway { panic("an advance held up the polls") }
 }
 
+// Sends `request` on a new connection. Returns that connection, or none if the server said that it
+// was full and hung up.
+fn try_join(port: net.Port, request: [u8]) -> net.Conn? {
+  caller = net.connect("127.0.0.1", port)
+  send(caller, request)
+  reply = receive_any(caller)
+  if reply[0] == 0 { return caller }
+  if reply != [2] { panic("refused with code {reply[0]}") }
+  if caller.next() is not none { panic("a full server sent more than its refusal") }
+  none
+}
+
+// The server has few files, so the callers use them up.
+fn check_a_full_server(port: net.Port) {
+  inverter = net.connect("127.0.0.1", port)
+  _ = call(inverter, [0x03])
+  connected = call(inverter, [0x10, 0x01, 0xf4])
+  if connected[1] != 2 { panic("the pack didn't connect") }
+
+  var watchers = List<net.Conn>()
+  while try_join(port, [0x01]) is some(caller) {
+    watchers.push(caller)
+    if watchers.size >= few_files { panic("nobody was refused") }
+  }
+
+  // The refused request does nothing, and those who were in first are still served.
+  if try_join(port, [0x04]) is not none { panic("a full server took another caller") }
+  if call(inverter, [0x01]) != connected { panic("a refused caller changed the pack") }
+  for caller in watchers { _ = call(caller, [0x01]) }
+
+  // There's room again once they've gone.
+  watchers.clear()
+  for _ in 0..100 {
+    if try_join(port, [0x01]) is not none { return }
+    _ = tasks.sleep(100ms)
+  }
+
+  panic("the server stayed full")
+}
+
 fn main() {
-  with_server(1_000, check_many_polls_of_a_full_pack)
-  with_server(0, check_polls_during_long_advances)
+  with_server(1_000, [], check_many_polls_of_a_full_pack)
+  with_server(0, [], check_polls_during_long_advances)
+  file_limit = exec.ResourceLimit { resource: :files, soft: few_files, hard: few_files }
+  with_server(0, [file_limit], check_a_full_server)
 }
