@@ -6,6 +6,7 @@ SPEC.md is a short brief, so these were decided without the owner.
 - **Which cell is nearest its ceiling?** The one that would reach it at the lowest current. That's the fullest, unless another has enough extra resistance, in which case the limit is lower still.
 - **Who controls the pack when there are several callers?** The one whose request started the precharge. Anyone may poll, open the switches or inject a failure, since there's no sign-in.
 - **Should the pack survive a restart?** It doesn't. The same options always give the same fresh pack.
+- **Is it worth losing one odd request to keep web pages out?** It's taken to be. A connection that begins as HTTP, TLS or STUN does is closed with no reply, since a page could otherwise open the switches from a visitor's browser. One valid request looks like STUN, and gets no reply if it's a connection's first: setting a cell to 8,466 mΩ and −92 °C, with a leak of 16,896 to 17,151 mA.
 
 ## Rules that must always hold
 1. The main switch never closes before the voltages on its two sides are close.
@@ -23,3 +24,7 @@ SPEC.md is a short brief, so these were decided without the owner.
 - The inverter's leak acts only while the main switch is open. Once it's closed, the requested current is all that flows, and the capacitor follows the pack's voltage at no cost in charge.
 - If the machine can't keep up with `--speed`, simulated time falls behind. No tick is skipped.
 - Other callers are served during an advance of more than 500 ticks, so they may see or change the pack partway through it.
+- Requests that arrived before a hang-up may still be carried out. So a controller who hangs up during its own advance keeps the pack until that advance is over.
+- A full server may make room by dropping a caller who has sent nothing yet, with refusal 2. It never drops one who has been served.
+- When the main switch opens, for a request or a fault, the capacitor starts from the pack's voltage, and drains with a time constant of 5 s whenever no precharge is feeding it.
+- A precharge's current is rounded up to a whole milliamp.

@@ -399,6 +399,26 @@ test "a malformed frame closes the connection" with scenarios {
   })
 }
 
+test "a connection that begins as a browser's would is closed with no reply" with scenarios {
+  cookie: List<u8> = [0x21, 0x12, 0xa4, 0x42]
+
+  // Read as frames, this STUN header would ask to disconnect.
+  stun = concat([[0, 1, 0x04, 0], cookie, List.filled(12, u8(0))])
+
+  // This is the one valid request that's taken for STUN.
+  lookalike = concat([[0x11, 0], cookie, [0]])
+  opening = each(concat(["GET / HTTP/1.1\r\n\r\n"]), stun, concat([[0, 7], lookalike]))
+  with_server([], () => {
+    before = connect("a")
+    reply = write_bytes("page", opening, 1s)
+    expect reply.bytes().is_empty() and reply.is_closed()
+    expect read_status("a") == before
+
+    // Only a connection's first bytes are judged.
+    expect call("a", lookalike)[0] == 0
+  })
+}
+
 test "a shutdown doesn't wait for an idle caller" with scenarios {
   with_running_server([], () => {
     _ = read_cells("a")
