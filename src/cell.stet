@@ -68,7 +68,12 @@ pub fn Cell.new(capacity_mah: CapacityMah, condition: Condition, percent: Percen
   Cell { capacity_mah, condition, initial_charge: charge, charge }
 }
 
-pub fn Cell.set_condition(edit self, condition: Condition) { @condition = condition }
+pub fn Cell.set_condition(edit self, condition: Condition) {
+  // The cell keeps its own heat, so this can't be used to lift a derating.
+  claim identical(self, Cell { ..old self, condition })
+
+  @condition = condition
+}
 
 // ## Readings
 
@@ -233,6 +238,7 @@ pub fn Cell.tick(edit self, current: Milliamps, is_bleeding: Bool) {
   proved require if is_bleeding { current >= 0 and @fullness() >= min_fullness_to_bleed }
   claim @accounted_charge() == old @accounted_charge() + current * units.tick_ms
   claim @is_a_tick_after(old self, current, is_bleeding)
+  claim current != 0 or @temperature() <= old @temperature()  // Leaks and bleeds make no heat.
 
   @charge += current * units.tick_ms
 

@@ -39,8 +39,9 @@ test "cold and heat reduce the limits, and stop charging first" {
 }
 
 test "eight watts warm a cell by 16 degrees, and it cools again at rest" {
-  var one = healthy_cell(100_000, 5, 90)
-  for _ in 0..100_000 { one.tick(-40_000, is_bleeding: false) }
+  (percent, current) = each((90, -40_000), (10, 40_000))
+  var one = healthy_cell(100_000, 5, percent)
+  for _ in 0..100_000 { one.tick(current, is_bleeding: false) }
   expect one.temperature() / 100_000 == 409
   for _ in 0..100_000 { one.tick(0, is_bleeding: false) }
   expect one.temperature() == 25_000_000

@@ -77,6 +77,9 @@ pub type Pack {
     }
   }
 
+  // The inverter's leak lasts until it's set again.
+  claim every method except [set_bus_leak] { @bus_leak_milliamps == old @bus_leak_milliamps }
+
   // No request moves the capacitor, so opening the switches leaves it where it was. While the main
   // switch stays closed, it follows the pack.
   claim every method except [tick] {
@@ -319,6 +322,14 @@ pub fn Pack.tick(edit self) {
     @switches == after_precharging(@cells, @capacitor_voltage, ticks + 1)
   } else {
     @switches == old @switches
+  }
+
+  // Until the main switch closes, each milliamp that's supplied adds a millivolt to the capacitor,
+  // and each that leaks takes one away. With no supply, the inverter also drains a 500th of it.
+  claim if old @switches is not :connected(_) {
+    spec drained = if old @current() == 0 { (old @capacitor_voltage).ceil_div(500) } else { 0 }
+    spec gained = (-(old @current()) - @bus_leak_milliamps) * 1_000
+    @capacitor_voltage == max(old @capacitor_voltage + gained - drained, 0)
   }
 
   // A fault that opens the main switch leaves the capacitor at the pack's voltage.

@@ -230,6 +230,20 @@ test "a leak in the inverter times the precharge out, and a retry works once it'
   expect battery.switches is :connected(_)
 }
 
+test "a leak in the inverter waits until the main switch opens" {
+  var battery = connected_pack(List.filled(4, healthy_cell(20_000, 5, 50)))
+  (voltage, discharged) = (battery.voltage(), battery.discharged)
+  battery.set_bus_leak(1_000)
+  battery.run(1s)
+  expect battery.bus_voltage() == voltage and battery.discharged == discharged
+
+  battery.disconnect()
+  battery.tick()
+  expect battery.bus_voltage() == voltage - voltage.ceil_div(500) - 1_000_000
+  battery.run(150ms)
+  expect battery.bus_voltage() == 0
+}
+
 test "a cell that fails under load cuts the current at once" {
   var battery = connected_pack(List.filled(16, healthy_cell(20_000, 5, 50)))
   battery.request_current(-30_000)
