@@ -36,4 +36,8 @@ test "any options give a pack" (count: CellCount, percent: Percent, seed: u64) {
   cells = build_pack(count, percent, seed).cells
   expect cells.size == count
   expect cells.all(it => (it.fullness() - percent * 10_000).abs() <= 30_000)
+  for one in cells {
+    expect 18_000 <= one.capacity_mah <= 22_000 and 4 <= one.condition.resistance <= 8
+    expect 20_000_000 <= one.temperature() <= 30_000_000 and one.condition.leak_milliamps == 0
+  }
 }

@@ -131,6 +131,20 @@ test "a caller polls the cells" with scenarios {
   })
 }
 
+test "the options pick the cells, and a restart gives the same ones" with scenarios {
+  with_server(["--cells", "3", "--charge", "20", "--seed", "7"], () => {
+    first = read_cells("a")
+    expect first.map(it => it.charge) == factory.build_pack(3, 20, 7).cells.map(it => it.charge)
+    _ = connect("a")
+    _ = advance("a", 300)
+    scenarios.kill()
+    scenarios.start([
+      "--listen", "127.0.0.1:8090", "--speed=0", "--cells=3", "--charge=20", "--seed=7",
+    ])
+    expect read_cells("b") == first
+  })
+}
+
 test "a caller precharges, connects and disconnects" with scenarios {
   with_server([], () => {
     start = read_status("a")
@@ -305,6 +319,17 @@ test "the switches open when the controller goes away, and not when a watcher do
     }
 
     expect read_status("newcomer").switches is :open
+  })
+}
+
+test "a controller who speaks once a minute keeps the pack" with scenarios {
+  with_server([], () => {
+    _ = connect("inverter")
+    _ = advance("inverter", 300)
+    for _ in 0..3 {
+      wait(59s)
+      expect request_current("inverter", -1).switches is :connected
+    }
   })
 }
 

@@ -131,7 +131,9 @@ fn check_a_full_server(port: net.Port) {
     if watchers.size >= few_files { panic("nobody was refused") }
   }
 
-  // The refused request does nothing, and those who were in first are still served.
+  // The refused request does nothing, and those who were in first are still served. The wait is
+  // longer than the 5 s after which a listener can be set to evict an idle caller.
+  _ = tasks.sleep(6s)
   if try_join(port, [0x04]) is not none { panic("a full server took another caller") }
   if call(inverter, [0x01]) != connected { panic("a refused caller changed the pack") }
   for caller in watchers { _ = call(caller, [0x01]) }
