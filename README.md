@@ -55,7 +55,7 @@ Time moves in ticks of 10 ms. A positive current charges the cells. A cell rests
 - **Control.** The caller who starts the precharge controls the pack until the switches open. They open when its connection ends, which includes 60 real seconds of silence.
 
 ## The protocol
-Every message is a u16 size and then that many bytes. Numbers are big-endian. Each request gets one reply, in order.
+Every message is a u16 size and then that many bytes. Numbers are big-endian. Each request gets one reply, in order. A connection that begins as HTTP, TLS or STUN does is closed with no reply.
 
 | Request | Opcode | Then |
 |-|-|-|
@@ -104,17 +104,39 @@ For 0x02, a u8 count follows, and then 47 bytes for each cell:
 
 ## What's proved
 These hold for any cells, requests and injected failures.
-- The main switch closes only from a precharge, with the capacitor within 20 mV per cell of the string's resting voltage. Until then, the capacitor gains no more charge than the cells gave it.
-- While connected, each limit is the lowest of the cells' own. A cell's own is the largest current that keeps it within its rating, its voltage bound, and full and empty, or 0 if none does. Both limits are 0 while the main switch is open.
+
+**Precharge**
+- The main switch closes only from a precharge, with no current flowing, and with the capacitor within 20 mV per cell of the string's resting voltage. It closes at the first tick that ends so, unless a cell is too hot or cold. Otherwise the precharge gives up, within 5 s, and says why.
+- Those are the voltages that a caller is shown. Until the switch closes, the inverter's side is the capacitor, and the pack's side is the resting voltage less the cells' sag under the precharge. A poll sees only the ends of ticks, so the last one before the switch closes may show a wider gap, which the last tick then closes.
+- A precharge takes just what Ohm's law lets through the resistor and the cells, rounded up to a milliamp, or nothing if a cell can't supply that. It's never over 84 mA times the number of cells, even into a short.
+- Until the switch closes, the capacitor holds what the cells gave it, less its leak and drain. No request moves it. When the main switch opens, for a request or a fault, it's left at the pack's voltage.
+
+**Limits**
+- While connected, each limit is the lowest of the cells' own. A cell's own is the largest current that keeps it within its rating, its voltage bound, and full and empty, or 0 if none does. Both limits are 0 while the main switch is open, and one full cell makes the charge limit 0.
+- A rating is never above the one in the table, and is whole at the temperatures given there.
 - While connected, the current is the requested one held to those limits. While the switches are open, it's 0.
-- No cell goes over 4.2 V. The inverter pulls none under 3 V, and a precharge none under 2.5 V. None is charged at or beyond 0 or 50 °C, and the string carries nothing if one is at or beyond −20 or 60 °C.
-- For every cell, `charge = initial + charged − discharged − bled − leaked`, to the microcoulomb. Each tick moves exactly 10 ms of the current that was on show, and a cell leaks no faster than it was told to.
-- A cell is bled only if it's at least 80% full and over half a percent fuller than another, and never during a discharge.
-- Only the controller's request for current is accepted, nobody takes control until the switches have opened, and ending the controller's session opens them.
+- No cell goes over 4.2 V. The inverter pulls none under 3 V, and a precharge none under 2.5 V. None is charged at or beyond 0 or 50 °C. If one is at or beyond −20 or 60 °C, the string carries nothing, and a tick that ends so opens the switches.
+
+**Charge**
+- For every cell, `charge = initial + charged − discharged − bled − leaked`, to the microcoulomb.
+- Only time moves charge. Each tick moves exactly 10 ms of the current that was on show, of 100 mA from each cell that was shown as bleeding, and of the leak that each cell was given, until it's empty.
+- A cell is bled exactly when it's at least 80% full, over half a percent fuller than another, and between 0 and 50 °C, and the pack isn't discharging.
+
+**Control**
+- A free pack goes to whoever asks for it, nobody else takes control until the switches have opened, and no two sessions get the same identity.
+- Only the controller's request sets the current, and it's always accepted while connected. Every connection of the pack starts with a request of 0.
+- Anyone's disconnect opens the switches, and so does ending the controller's session. Ending another session changes nothing, and nor does a refused command.
+
+**The wire**
+- A request that's accepted is read as the table lays it out. Each field of a status or a cell's reading is the pack's own number, at the offset given.
+- Parsing a request, applying a command, ending a session and writing those replies never overflow or panic. Nor does a tick, for the first thousand years of simulated time.
 
 ## What's only tested
-- That a precharge does finish or time out, that balancing does level the cells, and that temperature opens the switches.
-- The numbers in the model: the voltage curve, the ratings and their slopes, and the warming. The proofs take a cell's voltage, fullness and temperature as the model gives them.
-- The bytes on the wire, the pace of time, that a closed or silent connection ends its session, and callers who act at once.
+The proofs stop at the functions that parse a request, change the pack and write a reply. These are only tested:
+- What joins those to the sockets: framing, giving each request to the right function with its own session's identity, that a closed or silent connection ends its session, and callers who act at once.
+- That every well-formed request is accepted by the parser, the refusals' codes, and what a full server does.
+- The pace of time, and that the options build the cells that they describe.
+- That a healthy precharge succeeds, in about 2.6 s, and that balancing does level the cells.
+- The numbers in the model: the voltage curve between its ends, the ratings' slopes, and the warming. The proofs take a cell's resting voltage and temperature as the model gives them.
 
-Arithmetic is checked for overflow at run time.
+Any other arithmetic is checked for overflow at run time.
