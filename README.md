@@ -113,7 +113,7 @@ These hold for any cells, requests and injected failures.
 
 **Limits**
 - While connected, each limit is the lowest of the cells' own. A cell's own is the largest current that keeps it within its rating, its voltage bound, and full and empty, or 0 if none does. Both limits are 0 while the main switch is open, and one full cell makes the charge limit 0.
-- A rating is never above the one in the table, and is whole at the temperatures given there.
+- A rating is never above its full figure in the table, and reaches it at the temperatures given there.
 - While connected, the current is the requested one held to those limits. While the switches are open, it's 0.
 - No cell goes over 4.2 V. The inverter pulls none under 3 V, and a precharge none under 2.5 V. None is charged at or beyond 0 or 50 °C. If one is at or beyond −20 or 60 °C, the string carries nothing, and a tick that ends so opens the switches.
 
@@ -124,7 +124,7 @@ These hold for any cells, requests and injected failures.
 
 **Control**
 - A free pack goes to whoever asks for it, nobody else takes control until the switches have opened, and no two sessions get the same identity.
-- Only the controller's request sets the current, and it's always accepted while connected. Every connection of the pack starts with a request of 0.
+- Only the controller sets the requested current, and its request is always accepted while connected. That current is 0 each time the main switch closes.
 - Anyone's disconnect opens the switches, and so does ending the controller's session. Ending another session changes nothing, and nor does a refused command.
 
 **The wire**

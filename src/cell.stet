@@ -69,7 +69,7 @@ pub fn Cell.new(capacity_mah: CapacityMah, condition: Condition, percent: Percen
 }
 
 pub fn Cell.set_condition(edit self, condition: Condition) {
-  // The cell keeps its own heat, so this can't be used to lift a derating.
+  // The cell keeps its charge and its own heat.
   claim identical(self, Cell { ..old self, condition })
 
   @condition = condition

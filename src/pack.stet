@@ -338,6 +338,8 @@ pub fn Pack.tick(edit self) {
   current = @current()
   bleeding = @bleeding()
   flow = current * units.tick_ms
+
+  // These steps show that the capacitor's sums and each cell's totals can't overflow.
   spec charged = @charged
   prove -200_000 <= current <= 200_000
   for index, edit one in @cells {
