@@ -1,46 +1,13 @@
 // Runs the built server at its largest: the longest string, the top speed, the longest advance,
-// many callers and too many. It starts in an empty folder, with the program in PROGRAM and a free
-// port in PORT.
-import error
+// many callers and too many.
 import exec
 import net
-import settings
 import tasks
+import ./client { call, cell_count, receive, receive_any, send, u32_at, u64_at, with_server }
 
-const cell_count = 255
 const status_size = 51
 const reading_size = 47
 const few_files = 128
-
-fn send(caller: net.Conn, request: [u8]) {
-  caller.add(concat([u16(request.size).be_bytes(), request]))
-}
-
-// Returns the body of the next reply.
-fn receive_any(caller: net.Conn) -> List<u8> {
-  var frame = List<u8>()
-  loop {
-    frame.extend(caller.next() else panic("the server hung up"))
-    if frame.be16(0) is some(size) and frame.size == size + 2 { break }
-  }
-
-  copy frame[2..]
-}
-
-// Returns the body of a reply that has to be a success.
-fn receive(caller: net.Conn) -> List<u8> {
-  body = receive_any(caller)
-  if body[0] != 0 { panic("refused with code {body[0]}") }
-  body
-}
-
-fn call(caller: net.Conn, request: [u8]) -> List<u8> {
-  send(caller, request)
-  receive(caller)
-}
-
-fn u32_at(body: [u8], at: Int) -> Int { Int(body.be32(at) else panic("the reply is short")) }
-fn u64_at(body: [u8], at: Int) -> Int { Int(body.be64(at) else panic("the reply is short")) }
 
 fn check_cells(body: [u8]) {
   if body.size != status_size + 1 + cell_count * reading_size { panic("the size is wrong") }
@@ -54,27 +21,6 @@ fn check_cells(body: [u8]) {
       panic("a cell's charge doesn't add up")
     }
   }
-}
-
-fn with_server(
-  speed: Int,
-  limits: List<exec.ResourceLimit>,
-  check: fn(net.Port) fails error.Error,
-) {
-  program = Env.get("PROGRAM") else panic("PROGRAM isn't set")
-  port = settings.port("PORT") else panic("PORT isn't set")
-  command = exec.any_program(program, [
-    "--listen=127.0.0.1:{port}",
-    "--cells={cell_count}",
-    "--charge=90",
-    "--speed={speed}",
-  ])
-  :started(server) = exec.start(command, exec.Start { output: :pipe, error: :inherit, limits })
-    else panic("the server didn't start")
-  if Exec.stream(server, :output)?.next() is none { panic("the server didn't start") }
-
-  check(port)
-  if exec.stop(server, :term, 10s) is not :exited(0) { panic("the server didn't stop cleanly") }
 }
 
 fn check_many_polls_of_a_full_pack(port: net.Port) {
