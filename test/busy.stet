@@ -1,0 +1,40 @@
+// Runs the built server while long advances keep it busy. Work takes no time in a scene, so only
+// this can show what happens partway through one.
+import net
+import ./client { call, send, u64_at, with_server }
+
+const longest_advance: List<u8> = [0x10, 0xff, 0xff]
+const longest_ticks = 0xffff
+
+// Starts the longest advance on each of `count` connections.
+fn start_advances(port: net.Port, count: Size) -> List<net.Conn> {
+  var rigs = List<net.Conn>()
+  for _ in 0..count {
+    rig = net.connect("127.0.0.1", port)
+    _ = call(rig, [0x01])
+    rigs.push(rig)
+  }
+
+  for rig in rigs { send(rig, longest_advance) }
+  rigs
+}
+
+// There's more to do than the shutdown has time for. The first advance that's answered has to show
+// all of its ticks, the second all of both, and so on.
+fn check_a_shutdown_during_advances() {
+  var rigs = List<net.Conn>()
+  with_server(0, [], port => { rigs = start_advances(port, 100) })
+
+  var answers = List<Int>()
+  for rig in rigs {
+    // A caller who isn't answered finds its connection closed, or reset.
+    frame = (rig.next() catch _ { none }) else continue
+    answers.push(u64_at(frame[2..], 3))
+  }
+
+  for index, ticks in answers.sorted() {
+    if ticks < (index + 1) * longest_ticks { panic("part of an advance was called a success") }
+  }
+}
+
+fn main() { check_a_shutdown_during_advances() }
