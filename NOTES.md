@@ -24,6 +24,7 @@ SPEC.md is a short brief, so these were decided without the owner.
 - The inverter's leak acts only while the main switch is open. Once it's closed, the requested current is all that flows, and the capacitor follows the pack's voltage at no cost in charge.
 - If the machine can't keep up with `--speed`, simulated time falls behind. No tick is skipped.
 - Other callers are served during an advance of more than 500 ticks, so they may see or change the pack partway through it.
+- A shutdown gives advances about 3 s to finish. One that needs longer gets no reply, and its connection is closed.
 - Requests that arrived before a hang-up may still be carried out. So a controller who hangs up during its own advance keeps the pack until that advance is over.
 - A full server may make room by dropping a caller who has sent nothing yet, with refusal 2. It never drops one who has been served.
 - When the main switch opens, for a request or a fault, the capacitor starts from the pack's voltage, and drains with a time constant of 5 s whenever no precharge is feeding it.

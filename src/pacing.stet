@@ -12,10 +12,13 @@ const wake_interval = 10ms
 // Callers wait while a batch runs, so a long stretch is cut into batches of a few milliseconds.
 const max_batch_ticks = 500
 
+// The server is stopping, and only some of the ticks have passed.
+pub data CutShort {}
+
 pub fn advance(ticks: Size) {
   for done in 0..ticks by max_batch_ticks {
+    if done > 0 and not tasks.yield_now() { fail CutShort {} }
     shared_state.change(Shared, (shared, _) => shared.advance(min(ticks - done, max_batch_ticks)))
-    if not tasks.yield_now() { return }  // The server is stopping.
   }
 }
 
@@ -26,7 +29,7 @@ pub fn follow_real_time(speed: Speed) {
   var done = 0
   while tasks.sleep(wake_interval) is :woke {
     due = (Clock.monotonic() - start).ms() * speed / units.tick_ms
-    advance(due - done)
+    advance(due - done) catch CutShort(_) { return }
     done = due
   }
 }

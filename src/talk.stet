@@ -51,7 +51,7 @@ fn answer(caller: CallerId, request: Request) -> List<u8> {
     :read_status => read_status()
     :read_cells => shared_state.read(Shared, shared => protocol.cells_frame(shared.battery))
     :advance(ticks) => {
-      pacing.advance(ticks)
+      pacing.advance(ticks) catch pacing.CutShort(_) { fail listener.EndReason.draining }
       read_status()
     }
     :change(command) => shared_state.change(Shared, (shared, _) => {
