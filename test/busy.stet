@@ -1,10 +1,12 @@
 // Runs the built server while long advances keep it busy. Work takes no time in a scene, so only
 // this can show what happens partway through one.
 import net
+import tasks
 import ./client { call, send, u64_at, with_server }
 
 const longest_advance: List<u8> = [0x10, 0xff, 0xff]
 const longest_ticks = 0xffff
+const batch_ticks = 500  // Other callers are served after each.
 
 // Starts the longest advance on each of `count` connections.
 fn start_advances(port: net.Port, count: Size) -> List<net.Conn> {
@@ -37,4 +39,37 @@ fn check_a_shutdown_during_advances() {
   }
 }
 
-fn main() { check_a_shutdown_during_advances() }
+// Returns a caller who controls the pack and is drawing an amp.
+fn take_control(port: net.Port) -> net.Conn {
+  inverter = net.connect("127.0.0.1", port)
+  _ = call(inverter, [0x03])
+  _ = call(inverter, [0x10, 0x01, 0xf4])
+  _ = call(inverter, [0x05, 0xff, 0xff, 0xfc, 0x18])
+  inverter
+}
+
+fn read_ticks(watcher: net.Conn) -> Int { u64_at(call(watcher, [0x01]), 3) }
+
+fn check_a_reset_during_an_advance(port: net.Port) {
+  watcher = net.connect("127.0.0.1", port)
+  inverter = take_control(port)
+  start = read_ticks(watcher)
+  send(inverter, longest_advance)
+  while read_ticks(watcher) == start { _ = tasks.sleep(1ms) }
+
+  net.reset(inverter)
+  at_reset = read_ticks(watcher)
+  for _ in 0..10_000 {
+    status = call(watcher, [0x01])
+    if u64_at(status, 3) > at_reset + batch_ticks { panic("the pack ran on with no controller") }
+    if status[1] == 0 { return }
+    _ = tasks.sleep(1ms)
+  }
+
+  panic("the switches stayed closed")
+}
+
+fn main() {
+  with_server(0, [], check_a_reset_during_an_advance)
+  check_a_shutdown_during_advances()
+}
