@@ -48,17 +48,15 @@ fn take_control(port: net.Port) -> net.Conn {
   inverter
 }
 
-fn read_ticks(watcher: net.Conn) -> Int { u64_at(call(watcher, [0x01]), 3) }
-
-fn check_a_reset_during_an_advance(port: net.Port) {
+// The controller sends `backlog` and reads none of the replies.
+fn check_a_reset(port: net.Port, backlog: [List<u8>]) {
   watcher = net.connect("127.0.0.1", port)
   inverter = take_control(port)
-  start = read_ticks(watcher)
-  send(inverter, longest_advance)
-  while read_ticks(watcher) == start { _ = tasks.sleep(1ms) }
+  for request in backlog { send(inverter, request) }
+  _ = tasks.sleep(20ms)  // The server starts on it.
 
   net.reset(inverter)
-  at_reset = read_ticks(watcher)
+  at_reset = u64_at(call(watcher, [0x01]), 3)
   for _ in 0..10_000 {
     status = call(watcher, [0x01])
     if u64_at(status, 3) > at_reset + batch_ticks { panic("the pack ran on with no controller") }
@@ -69,7 +67,31 @@ fn check_a_reset_during_an_advance(port: net.Port) {
   panic("the switches stayed closed")
 }
 
+// Whatever the controller's session is doing, a reset opens the switches within a batch of ticks.
+fn check_resets(port: net.Port) {
+  requests: List<List<u8>> = [[0x01], [0x02], [0x03], [0x10, 0x01, 0xf4], longest_advance]
+  for request in requests {
+    for count in [1, 2, 1_000] { check_a_reset(port, List.filled(count, request)) }
+  }
+}
+
+// A caller may pipe a whole run in and close its sending side. That isn't a hang-up.
+fn check_a_piped_run(port: net.Port) {
+  inverter = take_control(port)
+  before = call(inverter, [0x01])
+  for _ in 0..2 { send(inverter, longest_advance) }
+  Net.shutdown(inverter)
+
+  var replies = List<u8>()
+  while inverter.next() is some(bytes) { replies.extend(bytes) }
+  if replies.size != 2 * (2 + before.size) { panic("a piped run lost a reply") }
+
+  drawn = u64_at(replies.last_items(before.size), 43) - u64_at(before, 43)
+  if drawn != 2 * longest_ticks * 10_000 { panic("a piped run lost the pack") }
+}
+
 fn main() {
-  with_server(0, [], check_a_reset_during_an_advance)
+  with_server(0, [], check_a_piped_run)
+  with_server(0, [], check_resets)
   check_a_shutdown_during_advances()
 }
