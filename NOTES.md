@@ -5,6 +5,7 @@ SPEC.md is a short brief, so these were decided without the owner.
 - **What happens to a caller who asks for more than the limit?** The current is held to the limit, and each reply shows both numbers. A real pack can't do that and would trip. Refusing was ruled out, since the limits move between a poll and the next request.
 - **Which cell is nearest its ceiling?** The one that would reach it at the lowest current. That's the fullest, unless another has enough extra resistance, in which case the limit is lower still.
 - **Who controls the pack when there are several callers?** The one whose request started the precharge. Anyone may poll, open the switches or inject a failure, since there's no sign-in.
+- **Has a controller gone once it closes its sending side?** Not until its requests have been answered, so a whole run can be piped in and still repeats exactly. But a plain hang-up looks the same until a reply bounces. So a controller who hangs up during its own advance keeps the pack until that advance is over, and any that it queued for the time that the bounce takes, which is usually one. Each is up to 11 simulated minutes, within the limits, and anyone may disconnect meanwhile. The alternative is to open the switches at once, and then a piped run would lose the pack at its first long advance.
 - **Should the pack survive a restart?** It doesn't. The same options always give the same fresh pack.
 - **Is it worth losing one odd request to keep web pages out?** It's taken to be. A connection that begins as HTTP, TLS or STUN does is closed with no reply, since a page could otherwise open the switches from a visitor's browser. One valid request looks like STUN, and gets no reply if it's a connection's first: setting a cell to 8,466 mΩ and −92 °C, with a leak of 16,896 to 17,151 mA.
 
@@ -25,7 +26,7 @@ SPEC.md is a short brief, so these were decided without the owner.
 - If the machine can't keep up with `--speed`, simulated time falls behind. No tick is skipped.
 - Other callers are served during an advance of more than 500 ticks, so they may see or change the pack partway through it.
 - A shutdown gives advances about 3 s to finish. One that needs longer gets no reply, and its connection is closed.
-- Requests that arrived before a hang-up may still be carried out. So a controller who hangs up during its own advance keeps the pack until that advance is over.
+- Requests that arrived before a hang-up may still be carried out. But a reset abandons its caller's advance within 500 ticks, unless over 64 KB of requests are queued behind it.
 - A full server may make room by dropping a caller who has sent nothing yet, with refusal 2. It never drops one who has been served.
 - When the main switch opens, for a request or a fault, the capacitor starts from the pack's voltage, and drains with a time constant of 5 s whenever no precharge is feeding it.
 - A precharge's current is rounded up to a whole milliamp.

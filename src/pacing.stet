@@ -15,9 +15,14 @@ const max_batch_ticks = 500
 // The server is stopping, and only some of the ticks have passed.
 pub data CutShort {}
 
-pub fn advance(ticks: Size) {
+// `between_batches` may fail, to give up on the rest.
+pub fn advance<E>(ticks: Size, between_batches: fn() fails E) {
   for done in 0..ticks by max_batch_ticks {
-    if done > 0 and not tasks.yield_now() { fail CutShort {} }
+    if done > 0 {
+      if not tasks.yield_now() { fail CutShort {} }
+      between_batches()
+    }
+
     shared_state.change(Shared, (shared, _) => shared.advance(min(ticks - done, max_batch_ticks)))
   }
 }
@@ -29,7 +34,7 @@ pub fn follow_real_time(speed: Speed) {
   var done = 0
   while tasks.sleep(wake_interval) is :woke {
     due = (Clock.monotonic() - start).ms() * speed / units.tick_ms
-    advance(due - done) catch CutShort(_) { return }
+    advance(due - done, () => {}) catch CutShort(_) { return }
     done = due
   }
 }

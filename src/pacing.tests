@@ -9,7 +9,7 @@ test "an advance succeeds exactly when all of its ticks have passed" (
   is_canceled: Bool,
 ) with Shared = state.new(factory.build_pack(1, 50, 1)) {
   has_succeeded = tasks.limit_waits(if is_canceled { 0s } else { forever }, () => {
-    advance(ticks) catch _ { return false }
+    advance(ticks, () => {}) catch _ { return false }
     true
   })
 

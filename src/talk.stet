@@ -26,8 +26,7 @@ pub fn handle_connection(edit connection: listener.Connection) {
     connection.mark_idle()  // A shutdown doesn't wait for a connection that is between requests.
     reply = {
       request = read_request(edit connection)
-      if request is :advance(_) { connection.flush() }  // Earlier replies needn't wait for it.
-      answer(session.caller, request)
+      answer(edit connection, session.caller, request)
     } catch Refusal(refusal) {
       connection.send(protocol.refusal_frame(refusal))
 
@@ -46,12 +45,16 @@ fn read_request(edit connection: listener.Connection) -> Request {
   protocol.parse_request(connection.read_exact(size))
 }
 
-fn answer(caller: CallerId, request: Request) -> List<u8> {
+fn answer(edit connection: listener.Connection, caller: CallerId, request: Request) -> List<u8> {
   match request {
     :read_status => read_status()
     :read_cells => shared_state.read(Shared, shared => protocol.cells_frame(shared.battery))
     :advance(ticks) => {
-      pacing.advance(ticks) catch pacing.CutShort(_) { fail listener.EndReason.draining }
+      connection.flush()  // Earlier replies needn't wait for it.
+      pacing.advance(ticks, () => check_not_reset(edit connection)) catch pacing.CutShort(_) {
+        fail listener.EndReason.draining
+      }
+
       read_status()
     }
     :change(command) => shared_state.change(Shared, (shared, _) => {
@@ -59,6 +62,12 @@ fn answer(caller: CallerId, request: Request) -> List<u8> {
       protocol.status_frame(shared.battery)
     })
   }
+}
+
+// Fails if the connection has been reset, and doesn't wait. A plain close is let pass, since it
+// looks the same as a caller who has sent its last request and is still reading the replies.
+fn check_not_reset(edit connection: listener.Connection) {
+  _ = connection.wait_for(tasks.Notify.new(), 0s, () => false)
 }
 
 fn read_status() -> List<u8> {
