@@ -8,15 +8,10 @@ const longest_advance: List<u8> = [0x10, 0xff, 0xff]
 const longest_ticks = 0xffff
 const batch_ticks = 500  // Other callers are served after each.
 
-// Starts the longest advance on each of `count` connections.
+// Starts the longest advance on each of `count` connections, which all arrive at once.
 fn start_advances(port: net.Port, count: Size) -> List<net.Conn> {
   var rigs = List<net.Conn>()
-  for _ in 0..count {
-    rig = net.connect("127.0.0.1", port)
-    _ = call(rig, [0x01])
-    rigs.push(rig)
-  }
-
+  for _ in 0..count { rigs.push(net.connect("127.0.0.1", port)) }
   for rig in rigs { send(rig, longest_advance) }
   rigs
 }
@@ -90,8 +85,26 @@ fn check_a_piped_run(port: net.Port) {
   if drawn != 2 * longest_ticks * 10_000 { panic("a piped run lost the pack") }
 }
 
+// A newcomer waits for a batch or so of each advance, and not until they've all finished.
+fn check_an_emergency_stop_in_a_crowd(port: net.Port) {
+  inverter = take_control(port)
+  rigs = start_advances(port, 400)
+  for _ in 0..3 {
+    _ = tasks.sleep(300ms)
+    _ = call(inverter, [0x01])
+    status = tasks.limit_waits(60s, () => call(net.connect("127.0.0.1", port), [0x04])) catch _ {
+      panic("an emergency stop wasn't answered")
+    }
+
+    if u64_at(status, 3) > rigs.size * longest_ticks / 2 { panic("an emergency stop had to queue") }
+  }
+
+  for rig in take rigs { net.reset(rig) }
+}
+
 fn main() {
   with_server(0, [], check_a_piped_run)
   with_server(0, [], check_resets)
+  with_server(0, [], check_an_emergency_stop_in_a_crowd)
   check_a_shutdown_during_advances()
 }
