@@ -24,7 +24,7 @@ SPEC.md is a short brief, so these were decided without the owner.
 - A leak drains a cell whatever the switches do, even under its floor. Neither a leak nor a bleed heats a cell or changes its voltage, except through the charge that's lost.
 - The inverter's leak acts only while the main switch is open. Once it's closed, the requested current is all that flows, and the capacitor follows the pack's voltage at no cost in charge.
 - If the machine can't keep up with `--speed`, simulated time falls behind. No tick is skipped.
-- Other callers are served during an advance of more than 500 ticks, so they may see or change the pack partway through it.
+- Other callers are served during an advance of more than 500 ticks, so they may see or change the pack partway through it. A request may wait for 500 ticks of each advance that's under way, even on a new connection.
 - A shutdown gives advances about 3 s to finish. One that needs longer gets no reply, and its connection is closed.
 - Requests that arrived before a hang-up may still be carried out. But a reset abandons its caller's advance within 500 ticks, unless over 64 KB of requests are queued behind it.
 - A full server may make room by dropping a caller who has sent nothing yet, with refusal 2. It never drops one who has been served.
