@@ -1,5 +1,5 @@
 // These tests serve with the real options, but with room for just one caller.
-import server/scenarios { wait, write_bytes }
+import server/scenarios { close, wait, write_bytes }
 import ./factory
 
 fn serve_one_caller() -> u8 {
@@ -19,17 +19,40 @@ fn serve_one_caller() -> u8 {
 const read_status_frame: List<u8> = [0, 1, 0x01]
 const server_full_frame: List<u8> = [0, 1, 2]
 
-test "a full server keeps a controller who is slow over a request" with scenarios {
+fn send_as_newcomer(frame: [u8]) -> List<u8> {
+  reply = write_bytes("newcomer", frame, 1s).bytes()
+  close("newcomer")
+  reply
+}
+
+test "a full server keeps a caller who has been served, at any pace" with scenarios {
+  firsts: List<List<u8>> = [
+    [0, 1, 0x01],
+    [0, 1, 0x03],
+    [0, 5, 0x05, 0, 0, 0, 1],
+    [0, 7, 0x11, 0, 0, 0, 25, 0, 0],
+  ]
+  seconds: List<List<u8>> = [[0, 1, 0x02], [0, 3, 0x10, 0, 1], [0, 7, 0x11, 0, 0, 5, 25, 0, 0]]
+  first = firsts[each(0..firsts.size)]
+  second = seconds[each(0..seconds.size)]
+  pause = each(6s, 25s, 55s)
   scenarios.run(serve_one_caller, () => {
-    _ = write_bytes("inverter", [0, 1, 0x03], 1s)
-    _ = write_bytes("inverter", [0, 7], 1s)
-    for byte in [u8(0x11), 0, 0, 5, 25, 0] {
-      _ = write_bytes("inverter", [byte], 1s)
-      wait(25s)
-      expect write_bytes("newcomer", read_status_frame, 1s).bytes() == server_full_frame
-      scenarios.close("newcomer")
+    var reply = write_bytes("served", first, 1s)
+    for byte in second {
+      wait(pause)
+      expect send_as_newcomer(read_status_frame) == server_full_frame
+      reply = write_bytes("served", [byte], 1s)
     }
 
-    expect write_bytes("inverter", [0], 1s).bytes().starts_with([0, 51, 0, 1])
+    expect reply.bytes().get(2) == 0 and not reply.is_closed()
+  })
+}
+
+test "a full server drops a caller who has sent nothing, and says why" with scenarios {
+  scenarios.run(serve_one_caller, () => {
+    _ = write_bytes("silent", [], 6s)
+    expect send_as_newcomer(read_status_frame).get(2) == 0
+    goodbye = write_bytes("silent", [], 1s)
+    expect goodbye.bytes() == server_full_frame and goodbye.is_closed()
   })
 }
