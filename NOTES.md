@@ -27,6 +27,6 @@ SPEC.md is a short brief, so these were decided without the owner.
 - Other callers are served during an advance of more than 500 ticks, so they may see or change the pack partway through it. A request may wait for 500 ticks of each advance that's under way, even on a new connection.
 - A shutdown gives advances about 3 s to finish. One that needs longer gets no reply, and its connection is closed.
 - Requests that arrived before a hang-up may still be carried out. But a reset abandons its caller's advance within 500 ticks, unless over 64 KB of requests are queued behind it.
-- A full server may make room by dropping a caller who has sent nothing yet, with refusal 2. It never drops one who has been served.
+- A full server may make room by dropping a caller whose first request hasn't arrived, with refusal 2. It never drops one who has been served.
 - When the main switch opens, for a request or a fault, the capacitor starts from the pack's voltage, and drains with a time constant of 5 s whenever no precharge is feeding it.
 - A precharge's current is rounded up to a whole milliamp.

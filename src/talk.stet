@@ -43,7 +43,11 @@ pub fn handle_connection(edit connection: listener.Connection) {
 fn read_request(edit connection: listener.Connection) -> Request {
   size = connection.read_exact(2).be16(0) else panic("two bytes were read")
   if size > protocol.max_request_size { fail Refusal.malformed }
-  protocol.parse_request(connection.read_exact(size))
+  body = connection.read_exact(size)
+
+  // The caller's place is now its own, however slowly its later requests arrive.
+  connection.evict_when_full = :never
+  protocol.parse_request(body)
 }
 
 fn answer(edit connection: listener.Connection, caller: CallerId, request: Request) -> List<u8> {
