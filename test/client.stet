@@ -41,6 +41,7 @@ pub fn with_server(
   speed: Int,
   limits: List<exec.ResourceLimit>,
   check: fn(net.Port) fails error.Error,
+  variables: List<exec.EnvVar> = [],
 ) {
   program = Env.get("PROGRAM") else panic("PROGRAM isn't set")
   port = settings.port("PORT") else panic("PORT isn't set")
@@ -50,8 +51,8 @@ pub fn with_server(
     "--charge=90",
     "--speed={speed}",
   ])
-  :started(server) = exec.start(command, exec.Start { output: :pipe, error: :inherit, limits })
-    else panic("the server didn't start")
+  start = exec.Start { output: :pipe, error: :inherit, limits, settings: variables }
+  :started(server) = exec.start(command, start) else panic("the server didn't start")
   if Exec.stream(server, :output)?.next() is none { panic("the server didn't start") }
 
   check(port)

@@ -94,9 +94,32 @@ fn check_a_full_server(port: net.Port) {
   panic("the server stayed full")
 }
 
+// The server has little memory. Everyone whom it takes then polls without reading, which makes a
+// session hold as many replies as it ever does.
+fn check_callers_who_fall_behind(port: net.Port) {
+  polls = 1_000
+  var watchers = List<net.Conn>()
+  while try_join(port, [0x01]) is some(caller) { watchers.push(caller) }
+  for caller in watchers {
+    caller.add(concat(List.filled(polls, concat([[0, 1, 0x02]]))))
+  }
+
+  _ = tasks.sleep(3s)
+
+  for caller in watchers {
+    var owed = polls * (2 + status_size + 1 + cell_count * reading_size)
+    while owed > 0 {
+      bytes = (caller.next() catch _ { none }) else panic("a caller who was served was dropped")
+      owed -= bytes.size
+    }
+  }
+}
+
 fn main() {
   with_server(1_000, [], check_many_polls_of_a_full_pack)
   with_server(0, [], check_polls_during_long_advances)
   file_limit = exec.ResourceLimit { resource: :files, soft: few_files, hard: few_files }
   with_server(0, [file_limit], check_a_full_server)
+  little_memory = exec.EnvVar { name: "STET_MEMORY", value: "16M" }
+  with_server(0, [], check_callers_who_fall_behind, variables: [little_memory])
 }
