@@ -10,7 +10,8 @@ import ./state { CallerId, Shared }
 pub const options: listener.Options = listener.Options {
   shutdown_timeout: 4s,
   files_per_connection: 0,
-  queues_new_callers: false,  // A newcomer may have come to open the switches.
+  memory_per_connection: 256 << 10,  // A session may hold 64 KB each of requests and replies.
+  queues_new_callers: false,         // A newcomer may have come to open the switches.
   limits: tasks.Limits { cpu: :per_slice(10s), memory: 1 << 20 },
 }
 
