@@ -129,6 +129,7 @@ These hold for any cells, requests and injected failures.
 
 **The wire**
 - A request that's accepted is read as the table lays it out. Each field of a status or a cell's reading is the pack's own number, at the offset given.
+- A cell's condition and the inverter's leak are set just as the request says, and no other command, tick or ending of a session changes them.
 - Parsing a request, applying a command, ending a session and writing those replies never overflow or panic. Nor does a tick, for the first thousand years of simulated time.
 
 ## What's only tested

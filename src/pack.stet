@@ -28,7 +28,7 @@ pub type Pack {
   pub readonly ticks: Size = 0,
   pub readonly charged: Microcoulombs = 0,     // All that has flowed into the string.
   pub readonly discharged: Microcoulombs = 0,  // All that has flowed out of it.
-  bus_leak_milliamps: u16 = 0,                 // What a faulty inverter takes from its capacitor.
+  pub readonly bus_leak_milliamps: u16 = 0,    // What a faulty inverter takes from its capacitor.
   capacitor_voltage: Microvolts = 0,           // This isn't used while the main switch is closed.
 }
   // These are the ranges that let every state fit a reply. The capacitor's is a full string, and a

@@ -25,6 +25,13 @@ pub type State {
     @connected_by == old @connected_by and @battery.has_no_new_request_since(old @battery)
   }
 
+  // An injected failure lasts until a request changes it. Time and hang-ups don't mend it.
+  claim every method except [apply] {
+    @battery.bus_leak_milliamps == old @battery.bus_leak_milliamps
+      and @battery.cells.size == old @battery.cells.size
+      and every at, one in @battery.cells { one.condition == (old @battery.cells)[at].condition }
+  }
+
   // No id is given out twice, so a newcomer can't pass for the controller.
   claim every method except [join] { @callers_seen == old @callers_seen }
 
@@ -99,6 +106,13 @@ pub fn State.apply(edit self, caller: CallerId, command: Command) fails Refusal 
       } else {
         (old @battery.cells)[at].condition
       }
+  }
+
+  // So is the inverter's leak, and no other request changes it.
+  claim if command is :set_bus_leak(milliamps) {
+    succeeds and @battery.bus_leak_milliamps == milliamps
+  } else {
+    @battery.bus_leak_milliamps == old @battery.bus_leak_milliamps
   }
 
   // Only the controller sets the current.
