@@ -8,7 +8,7 @@ A TCP server that simulates a battery pack of unequal cells, for inverter firmwa
 | Option | Default | |
 |-|-|-|
 | `--cells` | 16 | How many cells are in the string, from 1 to 255 |
-| `--charge` | 50 | How full they start, in percent, give or take 3 |
+| `--charge` | 50 | How full they start, in percent, give or take 3. Under 4, a cell may start empty, and the pack then can't connect |
 | `--seed` | 1 | Picks each cell's capacity (18 to 22 Ah), resistance (4 to 8 mΩ) and ambient temperature (20 to 30 °C) |
 | `--speed` | 1 | Simulated seconds for each real one, up to 1000. At 0, time moves only by `advance`, so a run repeats exactly |
 
@@ -134,7 +134,7 @@ These hold for any cells, requests and injected failures.
 
 ## What's only tested
 The proofs stop at the functions that parse a request, change the pack and write a reply. These are only tested:
-- What joins those to the sockets: framing, giving each request to the right function with its own session's identity, that a closed or silent connection ends its session, and callers who act at once.
+- What joins those to the sockets: framing, giving each request to the right function with its own session's identity, that a closed, reset or silent connection ends its session, callers who act at once or in a crowd, and a shutdown.
 - That every well-formed request is accepted by the parser, the refusals' codes, and what a full server does.
 - The pace of time, and that the options build the cells that they describe.
 - That a healthy precharge succeeds, in about 2.6 s, and that balancing does level the cells.

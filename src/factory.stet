@@ -41,3 +41,13 @@ test "any options give a pack" (count: CellCount, percent: Percent, seed: u64) {
     expect 20_000_000 <= one.temperature() <= 30_000_000 and one.condition.leak_milliamps == 0
   }
 }
+
+test "a new pack connects unless a cell is empty" (count: CellCount, percent: Percent, seed: u64) {
+  var battery = build_pack(count, percent, seed)
+  has_empty_cell = battery.cells.any(it => it.charge == 0)
+  expect percent <= 3 or not has_empty_cell
+
+  battery.connect()
+  while battery.switches is :precharging(_) { battery.tick() }
+  expect battery.switches == if has_empty_cell { :open(:weak_cell) } else { :connected(0) }
+}
