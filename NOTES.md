@@ -5,8 +5,8 @@ SPEC.md is a short brief, so these were decided without the owner.
 - **What happens to a caller who asks for more than the limit?** The current is held to the limit, and each reply shows both numbers. A real pack can't do that and would trip. Refusing was ruled out, since the limits move between a poll and the next request.
 - **Which cell is nearest its ceiling?** The one that would reach it at the lowest current. That's the fullest, unless another has enough extra resistance, in which case the limit is lower still.
 - **Who controls the pack when there are several callers?** The one whose request started the precharge. Anyone may poll, open the switches or inject a failure, since there's no sign-in.
-- **Has a controller gone once it closes its sending side?** Not until its requests have been answered, so a whole run can be piped in and still repeats exactly. But a plain hang-up looks the same until a reply bounces. So a controller who hangs up during its own advance keeps the pack until that advance is over, and any that it queued for the time that the bounce takes, which is usually one. Each is up to 11 simulated minutes, within the limits, and anyone may disconnect meanwhile. The alternative is to open the switches at once, and then a piped run would lose the pack at its first long advance.
-- **Can a pack with an empty cell ever be charged?** It can't, since that cell can't supply the precharge and a charger is only reached through the main switch. `--charge` from 0 to 3 nearly always builds such a pack at 16 cells. The alternatives are to start every cell with a little charge, or to let the charger fill the capacitor.
+- **Has a controller gone once it closes its sending side?** Not until its requests have been answered, so a whole run can be piped in and still repeats exactly. But a plain hang-up looks the same until a reply bounces. So a controller who hangs up during its own advance keeps the pack until that advance is over, and usually through one more if it had queued any. Each is up to 11 simulated minutes, within the limits, and anyone may disconnect meanwhile. The alternative is to open the switches at once, and then a piped run would lose the pack at its first long advance.
+- **Can a pack with an empty cell ever be charged?** Not once its switches are open and the capacitor has drained, since that cell can't supply the precharge and a charger is only reached through the main switch. `--charge` from 0 to 3 nearly always builds such a pack at 16 cells. The alternatives are to start every cell with a little charge, or to let the charger fill the capacitor.
 - **Should the pack survive a restart?** It doesn't. The same options always give the same fresh pack.
 - **Is it worth losing one odd request to keep web pages out?** It's taken to be. A connection that begins as HTTP, TLS or STUN does is closed with no reply, since a page could otherwise open the switches from a visitor's browser. One valid request looks like STUN, and gets no reply if it's a connection's first: setting a cell to 8,466 mΩ and −92 °C, with a leak of 16,896 to 17,151 mA.
 
