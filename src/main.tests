@@ -453,3 +453,56 @@ test "a shutdown doesn't wait for an idle caller" with scenarios {
     expect checkpoint().at - since.at < 1000
   })
 }
+
+// ## The trip
+
+fn set_tolerance(connection: Str, grace: u16, margin: u16) -> Status {
+  call_for_status(connection, concat([[0x13], grace.be_bytes(), margin.be_bytes()]))
+}
+
+// Caller "a" controls the default pack, at tick 300.
+fn with_connected_pack(scenario: fn()) {
+  with_server([], () => {
+    _ = connect("a")
+    expect advance("a", 300) is Status { charge_limit: 18_321, discharge_limit: 36_642, .. }
+    scenario()
+  })
+}
+
+fn hold_current(milliamps: i32, ticks: u16) -> Status {
+  _ = request_current("a", milliamps)
+  advance("a", ticks)
+}
+
+test "firmware that draws far too much trips the pack after 200 ticks" with scenarios {
+  with_connected_pack(() => {
+    expect hold_current(-500_000, 199) is Status { switches: :connected, current: -36_642, .. }
+    expect advance("a", 1)
+      is Status { switches: :open, fault: 5, current: 0, discharged: 73_889_360, .. }
+  })
+}
+
+test "offences in both directions add up, and the last one names the fault" with scenarios {
+  with_connected_pack(() => {
+    _ = hold_current(500_000, 150)
+    _ = hold_current(0, 50)
+    expect hold_current(-500_000, 99).switches is :connected
+    expect advance("a", 1).fault == 5
+  })
+}
+
+test "a request may be over its limit by the margin, and no more" with scenarios {
+  with_connected_pack(() => {
+    _ = set_tolerance("rig", grace: 1, margin: 1_000)
+    expect hold_current(19_321, 100).switches is :connected
+    expect hold_current(19_322, 1) is Status { switches: :open, fault: 4, charged: 18_504_210, .. }
+  })
+}
+
+test "with a grace of 0, nothing trips" with scenarios {
+  with_connected_pack(() => {
+    _ = set_tolerance("rig", grace: 0, margin: 0)
+    expect call_for_status("rig", [0x11, 5, 0, 6, 5, 0, 0]).charge_limit == 9_926
+    expect hold_current(500_000, 6_000) is Status { switches: :connected, current: 11_135, .. }
+  })
+}

@@ -1,6 +1,7 @@
 // A string of cells in series, the switches that join it to the inverter, and the inverter's
 // capacitor. Time passes only in `tick`.
 import ./cell { Cell, Condition }
+import ./trip { Direction, Monitor, Tolerance }
 import ./units { Microcoulombs, Microvolts, Milliamps }
 
 const max_cells = 255  // The protocol numbers the cells with one byte.
@@ -17,7 +18,7 @@ pub type CellCount = Int where 1 <= it <= max_cells
 pub type Cells = List<Cell> where 1 <= it.size <= max_cells
 
 // Why the pack opened its switches by itself.
-pub type Fault = precharge_timeout | weak_cell | temperature
+pub type Fault = precharge_timeout | weak_cell | temperature | tripped(Direction)
 
 // The main switch is closed only in `connected`.
 pub type Switches = open(fault: Fault?) | precharging(ticks: Size) | connected(requested: i32)
@@ -30,6 +31,7 @@ pub type Pack {
   pub readonly discharged: Microcoulombs = 0,  // All that has flowed out of it.
   pub readonly bus_leak_milliamps: u16 = 0,    // What a faulty inverter takes from its capacitor.
   capacitor_voltage: Microvolts = 0,           // This isn't used while the main switch is closed.
+  pub readonly monitor: Monitor = Monitor(),
 }
   // These are the ranges that let every state fit a reply. The capacitor's is a full string, and a
   // tick of the largest precharge current.
@@ -85,6 +87,14 @@ pub type Pack {
   claim every method except [tick] {
     if @switches is not :connected(_) { @bus_voltage() == old @bus_voltage() }
   }
+
+  // Opening the switches zeroes the count. Only a new tolerance or a tick changes it otherwise.
+  claim @switches is :connected(_) or @monitor.count == 0
+  claim every method except [tick, set_tolerance] {
+    @switches is :open(_) or @monitor.count == old @monitor.count
+  }
+
+  claim every method except [set_tolerance] { @monitor.tolerance == old @monitor.tolerance }
 
 pub fn Pack.new(take cells: Cells) -> Pack {
   proved require every one in cells { one.accounted_charge() == 0 }
@@ -226,6 +236,37 @@ fn lowest(cells: Cells, measure: fn(Cell) -> Int) -> Int {
   cells.map(one => measure(one)).min() else panic("a string has at least one cell")
 }
 
+// ## The trip
+
+// Whether a tick that began now would offend.
+pub spec fn Pack.is_offending(self) -> Bool {
+  @switches is :connected(requested)
+    and (requested > @charge_limit() + @monitor.tolerance.margin
+      or -Int(requested) > @discharge_limit() + @monitor.tolerance.margin)
+}
+
+// The count after a tick that began now, before any opening of the switches zeroes it.
+spec fn Pack.next_count(self) -> Int {
+  step = if @is_offending() { 1 } else { -1 }
+  if @monitor.tolerance.grace == 0 { 0 } else { max(Int(@monitor.count) + step, 0) }
+}
+
+spec fn Pack.is_about_to_trip(self) -> Bool { 0 < @monitor.tolerance.grace <= @next_count() }
+
+// The direction in which the request is over its limit by more than the margin, if it is. The
+// current is held to that limit, so a tick needn't search the cells for it again.
+fn Pack.offence(self, current: Milliamps) -> Direction? {
+  proved require current == @current()
+
+  claim (result is not none) == @is_offending()
+
+  :connected(requested) = @switches else return none
+  if (requested - current).abs() <= @monitor.tolerance.margin { return none }
+  if requested > 0 { :charging } else { :discharging }
+}
+
+pub fn Pack.set_tolerance(edit self, tolerance: Tolerance) { @monitor.set_tolerance(tolerance) }
+
 // ## Balancing
 
 // Whether each cell's bleed resistor is on. Nothing is bled while the string gives current, since
@@ -286,6 +327,7 @@ fn Pack.open(edit self, fault: Fault?) {
 
   @capacitor_voltage = @bus_voltage()
   @switches = :open(fault)
+  @monitor.clear_count()
 }
 
 // ## Injected failures
@@ -312,16 +354,27 @@ pub fn Pack.tick(edit self) {
     one.is_a_tick_after((old @cells)[index], old @current(), (old @bleeding())[index])
   }
 
-  // **Temperature.** A cell at or beyond -20 or 60 °C opens the switches, and nothing else here
-  // opens the main switch. Open switches stay as they are, with their fault on show.
+  // **Faults.** The count's reaching the grace opens the switches, or failing that a cell at or
+  // beyond -20 or 60 °C does. Nothing else here opens the main switch. Open switches stay as they
+  // are, with their fault on show.
   claim if old @switches is :open(_) {
     @switches == old @switches
+  } else if old @is_about_to_trip() {
+    @switches is :open(some(:tripped(direction)))
+      and (direction is :charging) == (old @requested_current() > 0)
   } else if any one in @cells { not (-20_000_000 < one.temperature() < 60_000_000) } {
     @switches == :open(:temperature)
   } else if old @switches is :precharging(ticks) {
     @switches == after_precharging(@cells, @capacitor_voltage, ticks + 1)
   } else {
     @switches == old @switches
+  }
+
+  claim if @switches is :connected(_) { @monitor.count == old @next_count() }
+
+  // Firmware that's getting all that it asked for is never tripped, whatever it did before.
+  claim if old @switches is :connected(requested) and requested == old @current() {
+    @fault() is not some(:tripped(_))
   }
 
   // Until the main switch closes, each milliamp that's supplied adds a millivolt to the capacitor,
@@ -332,11 +385,17 @@ pub fn Pack.tick(edit self) {
     @capacitor_voltage == max(old @capacitor_voltage + gained - drained, 0)
   }
 
-  // A fault that opens the main switch leaves the capacitor at the pack's voltage.
-  claim if old @switches is :connected(_) { @bus_voltage() == @voltage() }
+  // A fault that opens the main switch leaves the capacitor at the pack's voltage. A trip breaks a
+  // current, so for that it's the voltage that would be on show if the switch had stayed closed.
+  claim if old @is_about_to_trip() {
+    @bus_voltage() == Pack { ..self, switches: old @switches }.voltage()
+  } else if old @switches is :connected(_) {
+    @bus_voltage() == @voltage()
+  }
 
   current = @current()
   bleeding = @bleeding()
+  offence = @offence(current)
   flow = current * units.tick_ms
 
   // These steps show that the capacitor's sums and each cell's totals can't overflow.
@@ -354,7 +413,10 @@ pub fn Pack.tick(edit self) {
     @capacitor_voltage = next_capacitor_voltage(@capacitor_voltage, -current, @bus_leak_milliamps)
   }
 
-  if @switches is not :open(_) and @cells.any(one => one.is_too_hot_or_cold()) {
+  has_tripped = @monitor.count_tick(offence is not none)
+  if has_tripped and offence is some(direction) {
+    @open(:tripped(direction))
+  } else if @switches is not :open(_) and @cells.any(one => one.is_too_hot_or_cold()) {
     @open(:temperature)
   } else if @switches is :precharging(ticks) {
     @switches = after_precharging(@cells, @capacitor_voltage, ticks + 1)

@@ -16,6 +16,9 @@ fn connected_pack(take cells: Cells) -> Pack {
   battery
 }
 
+// For a test that stays over the limits, to see where they lead.
+const never_trip = Tolerance { grace: 0, margin: 1_000 }
+
 // ## Precharge
 
 test "the main switch closes once the capacitor has filled, for a string of any length" {
@@ -130,6 +133,7 @@ test "a current within the limits moves exactly its charge through every cell" {
 
 test "a greedy charger is held to what the first full cell bleeds" {
   var battery = connected_pack([healthy_cell(1_000, 50, 70), healthy_cell(1_500, 20, 20)])
+  battery.set_tolerance(never_trip)
   battery.request_current(i32.max_value())
   battery.run(1h)
   expect 99 <= battery.current() <= 100
@@ -139,6 +143,7 @@ test "a greedy charger is held to what the first full cell bleeds" {
 
 test "a pack that was run flat can still connect to be charged" {
   var battery = connected_pack([healthy_cell(1_000, 50, 10), healthy_cell(1_500, 20, 60)])
+  battery.set_tolerance(never_trip)
   battery.request_current(i32.min_value())
   battery.run(20m)
   expect battery.current() == 0
@@ -295,9 +300,64 @@ test "a fault during a precharge leaves the capacitor as far as it had filled" {
 
 test "a cell that heats itself is derated, and doesn't trip the pack" {
   var battery = connected_pack([healthy_cell(100_000, 10, 95)])
+  battery.set_tolerance(never_trip)
   battery.request_current(-200_000)
   battery.run(10m)
   expect battery.switches is :connected(_)
   expect 50_000_000 < battery.cells[0].temperature() < 60_000_000
   expect 35_000 < battery.discharge_limit() < 45_000
+}
+
+// ## The trip
+
+// Its limits are 20 A and 40 A.
+fn pack_with_tolerance(grace: u16, margin: u16) -> Pack {
+  var battery = connected_pack(List.filled(2, healthy_cell(20_000, 5, 50)))
+  battery.set_tolerance(Tolerance { grace, margin })
+  battery
+}
+
+test "the most extreme requests trip at exactly the grace, however long that is" {
+  grace = each(u16(1), u16(2), u16(65_535))
+  var battery = pack_with_tolerance(grace, 65_535)
+  battery.request_current(each(i32.min_value(), i32.max_value()))
+  for _ in 1..grace { battery.tick() }
+  expect battery.switches is :connected(_) and battery.monitor.count == grace - 1
+  battery.tick()
+  expect battery.fault() is some(:tripped(_)) and battery.monitor.count == 0
+}
+
+test "a disconnect zeroes the count, and so does setting the same tolerance again" {
+  var battery = pack_with_tolerance(200, 0)
+  battery.request_current(-40_001)
+  battery.run(1s)
+  expect battery.monitor.count == 100
+  if each(true, false) {
+    battery.disconnect()
+  } else {
+    battery.set_tolerance(battery.monitor.tolerance)
+  }
+
+  expect battery.monitor.count == 0
+}
+
+test "a trip outranks a temperature fault in the same tick" {
+  grace = each(u16(1), u16(2))
+  var battery = pack_with_tolerance(grace, 0)
+  battery.request_current(1)
+  battery.set_condition(1, Condition { ..healthy(5), ambient_celsius: 60 })
+  battery.tick()
+  expect battery.fault() == if grace == 1 { :tripped(:charging) } else { :temperature }
+}
+
+test "a trip leaves the capacitor at the pack's voltage under load, as a disconnect does" {
+  var tripped = pack_with_tolerance(1, 0)
+  tripped.request_current(each(-500_000, 500_000))
+  var disconnected = copy tripped
+  disconnected.set_tolerance(never_trip)
+  disconnected.tick()
+  disconnected.disconnect()
+  tripped.tick()
+  expect tripped.bus_voltage() == disconnected.bus_voltage()
+  expect (tripped.bus_voltage() - tripped.voltage()).abs() >= 200_000
 }

@@ -2,6 +2,7 @@
 import cursor
 import ./cell { Cell, Condition }
 import ./pack { Fault, Pack, Switches }
+import ./trip { Tolerance }
 import ./units { Milliohms }
 
 pub const max_request_size = 16
@@ -14,6 +15,7 @@ pub type Command =
   | request_current(milliamps: i32)
   | set_condition(index: u8, condition: Condition)
   | set_bus_leak(milliamps: u16)
+  | set_tolerance(Tolerance)
 
 pub table Refusal | code: u8 {
   malformed       | 1
@@ -45,6 +47,7 @@ fn read_request(edit fields: cursor.Cursor) -> Request {
     0x10 => :advance(fields.be16())
     0x11 => :change(:set_condition(fields.u8(), read_condition(edit fields)))
     0x12 => :change(:set_bus_leak(fields.be16()))
+    0x13 => :change(:set_tolerance(Tolerance { grace: fields.be16(), margin: fields.be16() }))
     else => fail Refusal.malformed
   }
 }
@@ -129,10 +132,12 @@ table switches_code(switches: Switches) -> u8 {
 }
 
 table fault_code(fault: Fault?) -> u8 {
-  none                     => 0
-  some(:precharge_timeout) => 1
-  some(:weak_cell)         => 2
-  some(:temperature)       => 3
+  none                         => 0
+  some(:precharge_timeout)     => 1
+  some(:weak_cell)             => 2
+  some(:temperature)           => 3
+  some(:tripped(:charging))    => 4
+  some(:tripped(:discharging)) => 5
 }
 
 fn twos_complement(number: Int) -> u32 { u32.wrap(i32(number)) }
@@ -159,6 +164,10 @@ spec fn asks_for(body: [u8], request: Request) -> Bool {
       and body.be16(5) == condition.leak_milliamps
     :change(:set_bus_leak(milliamps)) =>
       body.size == 3 and body[0] == 0x12 and body.be16(1) == milliamps
+    :change(:set_tolerance(tolerance)) => body.size == 5
+      and body[0] == 0x13
+      and body.be16(1) == tolerance.grace
+      and body.be16(3) == tolerance.margin
   }
 }
 
@@ -168,6 +177,8 @@ spec fn shows_status(body: [u8], battery: Pack) -> Bool {
     :open(some(:precharge_timeout)) => (0, 1, 0)
     :open(some(:weak_cell)) => (0, 2, 0)
     :open(some(:temperature)) => (0, 3, 0)
+    :open(some(:tripped(:charging))) => (0, 4, 0)
+    :open(some(:tripped(:discharging))) => (0, 5, 0)
     :precharging(_) => (1, 0, 0)
     :connected(milliamps) => (2, 0, Int(milliamps))
   }

@@ -32,6 +32,9 @@ pub type State {
       and every at, one in @battery.cells { one.condition == (old @battery.cells)[at].condition }
   }
 
+  // Only a request changes the grace or the margin.
+  claim every method except [apply] { @battery.monitor.tolerance == old @battery.monitor.tolerance }
+
   // No id is given out twice, so a newcomer can't pass for the controller.
   claim every method except [join] { @callers_seen == old @callers_seen }
 
@@ -115,6 +118,15 @@ pub fn State.apply(edit self, caller: CallerId, command: Command) fails Refusal 
     @battery.bus_leak_milliamps == old @battery.bus_leak_milliamps
   }
 
+  // Anyone can set the grace and the margin, which zeroes the count. No other request touches them,
+  // or lowers the count while the main switch stays closed.
+  claim if command is :set_tolerance(tolerance) {
+    succeeds and @battery.monitor.tolerance == tolerance and @battery.monitor.count == 0
+  } else {
+    @battery.monitor.tolerance == old @battery.monitor.tolerance
+      and (@battery.switches is :open(_) or @battery.monitor.count == old @battery.monitor.count)
+  }
+
   // Only the controller sets the current.
   claim if command is :request_current(milliamps) {
     if old @controller() == caller and old @battery.switches is :connected(_) {
@@ -141,6 +153,7 @@ pub fn State.apply(edit self, caller: CallerId, command: Command) fails Refusal 
       @battery.set_condition(index, condition)
     }
     :set_bus_leak(milliamps) => @battery.set_bus_leak(milliamps)
+    :set_tolerance(tolerance) => @battery.set_tolerance(tolerance)
   }
 }
 

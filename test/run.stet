@@ -27,8 +27,9 @@ fn check_many_polls_of_a_full_pack(port: net.Port) {
   inverter = net.connect("127.0.0.1", port)
   _ = call(inverter, [0x03])
   if call(inverter, [0x10, 0x01, 0xf4])[1] != 2 { panic("the pack didn't connect") }
+  _ = call(inverter, [0x13, 0, 0, 0, 0])  // A trip would stop the pack from filling.
   _ = call(inverter, [0x05, 0x7f, 0xff, 0xff, 0xff])
-  _ = call(inverter, [0x10, 0xff, 0xff])
+  if call(inverter, [0x10, 0xff, 0xff])[1] != 2 { panic("the pack stopped charging") }
 
   var watchers = List<net.Conn>()
   for _ in 0..200 { watchers.push(net.connect("127.0.0.1", port)) }
