@@ -506,3 +506,48 @@ test "with a grace of 0, nothing trips" with scenarios {
     expect hold_current(500_000, 6_000) is Status { switches: :connected, current: 11_135, .. }
   })
 }
+
+// ## The latch
+
+fn reset(connection: Str) -> Status { call_for_status(connection, [0x06]) }
+
+test "a trip lasts until a reset, which has to wait 1,000 ticks" with scenarios {
+  with_connected_pack(() => {
+    _ = hold_current(-500_000, 200)
+    expect call("a", [0x03]) == [6] and call("b", [0x03]) == [6]
+    expect call("a", current_request(-1)) == [4] and call("b", current_request(-1)) == [4]
+    expect disconnect("a").fault == 5
+    expect set_tolerance("a", grace: 0, margin: 0).fault == 5
+
+    _ = advance("a", 999)
+    expect call("a", [0x06]) == [6]
+    _ = advance("a", 1)
+    expect reset("a") is Status { switches: :open, fault: 0, .. }
+
+    _ = connect("b")
+    expect advance("b", 300) is Status { switches: :connected, requested: 0, .. }
+  })
+}
+
+test "a trip outlasts its controller, and doesn't wear off" with scenarios {
+  with_connected_pack(() => {
+    tripped = hold_current(500_000, 200)
+    close("a")
+    wait(1s)
+    later = advance("b", 5_000)
+    expect later.fault == 4 and later.charged == tripped.charged
+    expect call("b", [0x03]) == [6]
+    expect reset("b").fault == 0
+  })
+}
+
+test "with no trip on show, a reset changes nothing" with scenarios {
+  with_connected_pack(() => {
+    offending = hold_current(-500_000, 100)
+    expect reset("b") == offending
+
+    _ = call_for_status("b", [0x11, 3, 0, 5, 70, 0, 0])
+    overheated = advance("b", 1)
+    expect overheated.fault == 3 and reset("b") == overheated
+  })
+}

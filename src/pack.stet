@@ -10,6 +10,7 @@ const precharge_resistance = 50_000  // in milliohms
 const capacitance_millifarads = 10
 const drain_ticks = 5_000 / units.tick_ms  // The time constant of the inverter's drain.
 const max_precharge_ticks = 5_000 / units.tick_ms
+const latch_ticks = 1_000  // How long a trip lasts before it can be reset.
 
 // The gap that's allowed grows with the string's resistance, so the inrush doesn't.
 const max_gap_per_cell = 20_000  // in microvolts
@@ -18,7 +19,11 @@ pub type CellCount = Int where 1 <= it <= max_cells
 pub type Cells = List<Cell> where 1 <= it.size <= max_cells
 
 // Why the pack opened its switches by itself.
-pub type Fault = precharge_timeout | weak_cell | temperature | tripped(Direction)
+pub type Fault =
+  | precharge_timeout
+  | weak_cell
+  | temperature
+  | tripped(direction: Direction, at_tick: Size)
 
 // The main switch is closed only in `connected`.
 pub type Switches = open(fault: Fault?) | precharging(ticks: Size) | connected(requested: i32)
@@ -95,6 +100,13 @@ pub type Pack {
   }
 
   claim every method except [set_tolerance] { @monitor.tolerance == old @monitor.tolerance }
+
+  // **The latch.** Nothing but a reset ends a trip, and no charge passes the switches meanwhile.
+  claim every method except [reset] {
+    if old @is_tripped() {
+      @switches == old @switches and @charged == old @charged and @discharged == old @discharged
+    }
+  }
 
 pub fn Pack.new(take cells: Cells) -> Pack {
   proved require every one in cells { one.accounted_charge() == 0 }
@@ -187,6 +199,12 @@ pub fn Pack.bus_voltage(self) -> Microvolts {
 
 pub fn Pack.fault(self) -> Fault? {
   if @switches is :open(fault) { fault } else { none }
+}
+
+pub fn Pack.is_tripped(self) -> Bool {
+  claim result == (@switches is :open(some(:tripped(_, _))))
+
+  @fault() is some(:tripped(_, _))
 }
 
 pub fn Pack.requested_current(self) -> i32 {
@@ -303,8 +321,10 @@ pub fn Pack.bleeding(self) -> List<Bool> {
 
 // ## Requests
 
-// Starts a precharge, which clears any fault. It does nothing unless the switches are open.
+// Starts a precharge, which clears the fault on show. It does nothing unless the switches are open.
 pub fn Pack.connect(edit self) {
+  require not @is_tripped()
+
   if @switches is :open(_) { @switches = :precharging(0) }
 }
 
@@ -315,14 +335,28 @@ pub fn Pack.request_current(edit self, requested: i32) {
   @switches = :connected(requested)
 }
 
-// A fault stays on show until the next `connect`.
+// A fault stays on show until the next `connect` or `reset`.
 pub fn Pack.disconnect(edit self) {
   claim @switches is :open(_) and @fault() == old @fault()
 
   if @switches is not :open(_) { @open(none) }
 }
 
+// Whether a trip is on show, and is too recent to be reset.
+pub fn Pack.is_too_soon_to_reset(self) -> Bool {
+  @fault() is some(:tripped(_, at_tick)) and @ticks - at_tick < latch_ticks
+}
+
+// Clears a trip, and no other fault.
+pub fn Pack.reset(edit self) {
+  require not @is_too_soon_to_reset()
+
+  if @is_tripped() { @switches = :open(none) }
+}
+
 fn Pack.open(edit self, fault: Fault?) {
+  proved require @switches is not :open(_)
+
   claim if old @current() == 0 { @voltage() == old @voltage() }
 
   @capacitor_voltage = @bus_voltage()
@@ -360,7 +394,8 @@ pub fn Pack.tick(edit self) {
   claim if old @switches is :open(_) {
     @switches == old @switches
   } else if old @is_about_to_trip() {
-    @switches is :open(some(:tripped(direction)))
+    @switches is :open(some(:tripped(direction, at_tick)))
+      and at_tick == @ticks
       and (direction is :charging) == (old @requested_current() > 0)
   } else if any one in @cells { not (-20_000_000 < one.temperature() < 60_000_000) } {
     @switches == :open(:temperature)
@@ -374,7 +409,7 @@ pub fn Pack.tick(edit self) {
 
   // Firmware that's getting all that it asked for is never tripped, whatever it did before.
   claim if old @switches is :connected(requested) and requested == old @current() {
-    @fault() is not some(:tripped(_))
+    not @is_tripped()
   }
 
   // Until the main switch closes, each milliamp that's supplied adds a millivolt to the capacitor,
@@ -415,7 +450,7 @@ pub fn Pack.tick(edit self) {
 
   has_tripped = @monitor.count_tick(offence is not none)
   if has_tripped and offence is some(direction) {
-    @open(:tripped(direction))
+    @open(:tripped(direction, @ticks))
   } else if @switches is not :open(_) and @cells.any(one => one.is_too_hot_or_cold()) {
     @open(:temperature)
   } else if @switches is :precharging(ticks) {

@@ -324,7 +324,7 @@ test "the most extreme requests trip at exactly the grace, however long that is"
   for _ in 1..grace { battery.tick() }
   expect battery.switches is :connected(_) and battery.monitor.count == grace - 1
   battery.tick()
-  expect battery.fault() is some(:tripped(_)) and battery.monitor.count == 0
+  expect battery.fault() is some(:tripped(_, _)) and battery.monitor.count == 0
 }
 
 test "a disconnect zeroes the count, and so does setting the same tolerance again" {
@@ -347,7 +347,7 @@ test "a trip outranks a temperature fault in the same tick" {
   battery.request_current(1)
   battery.set_condition(1, Condition { ..healthy(5), ambient_celsius: 60 })
   battery.tick()
-  expect battery.fault() == if grace == 1 { :tripped(:charging) } else { :temperature }
+  expect battery.fault() == if grace == 1 { :tripped(:charging, 301) } else { :temperature }
 }
 
 test "a trip leaves the capacitor at the pack's voltage under load, as a disconnect does" {

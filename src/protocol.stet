@@ -12,6 +12,7 @@ pub type Request = read_status | read_cells | advance(ticks: u16) | change(Comma
 pub type Command =
   | connect
   | disconnect
+  | reset
   | request_current(milliamps: i32)
   | set_condition(index: u8, condition: Condition)
   | set_bus_leak(milliamps: u16)
@@ -23,6 +24,7 @@ pub table Refusal | code: u8 {
   in_use          | 3
   not_connected   | 4
   out_of_range    | 5
+  tripped         | 6
 }
 
 const ok_code: u8 = 0
@@ -44,6 +46,7 @@ fn read_request(edit fields: cursor.Cursor) -> Request {
     0x03 => :change(:connect)
     0x04 => :change(:disconnect)
     0x05 => :change(:request_current(i32.wrap(fields.be32())))
+    0x06 => :change(:reset)
     0x10 => :advance(fields.be16())
     0x11 => :change(:set_condition(fields.u8(), read_condition(edit fields)))
     0x12 => :change(:set_bus_leak(fields.be16()))
@@ -132,12 +135,12 @@ table switches_code(switches: Switches) -> u8 {
 }
 
 table fault_code(fault: Fault?) -> u8 {
-  none                         => 0
-  some(:precharge_timeout)     => 1
-  some(:weak_cell)             => 2
-  some(:temperature)           => 3
-  some(:tripped(:charging))    => 4
-  some(:tripped(:discharging)) => 5
+  none                            => 0
+  some(:precharge_timeout)        => 1
+  some(:weak_cell)                => 2
+  some(:temperature)              => 3
+  some(:tripped(:charging, _))    => 4
+  some(:tripped(:discharging, _)) => 5
 }
 
 fn twos_complement(number: Int) -> u32 { u32.wrap(i32(number)) }
@@ -155,6 +158,7 @@ spec fn asks_for(body: [u8], request: Request) -> Bool {
     :change(:disconnect) => body == [0x04]
     :change(:request_current(milliamps)) =>
       body.size == 5 and body[0] == 0x05 and has_i32(body, 1, milliamps)
+    :change(:reset) => body == [0x06]
     :advance(ticks) => body.size == 3 and body[0] == 0x10 and body.be16(1) == ticks
     :change(:set_condition(index, condition)) => body.size == 7
       and body[0] == 0x11
@@ -177,8 +181,8 @@ spec fn shows_status(body: [u8], battery: Pack) -> Bool {
     :open(some(:precharge_timeout)) => (0, 1, 0)
     :open(some(:weak_cell)) => (0, 2, 0)
     :open(some(:temperature)) => (0, 3, 0)
-    :open(some(:tripped(:charging))) => (0, 4, 0)
-    :open(some(:tripped(:discharging))) => (0, 5, 0)
+    :open(some(:tripped(:charging, _))) => (0, 4, 0)
+    :open(some(:tripped(:discharging, _))) => (0, 5, 0)
     :precharging(_) => (1, 0, 0)
     :connected(milliamps) => (2, 0, Int(milliamps))
   }

@@ -35,6 +35,15 @@ pub type State {
   // Only a request changes the grace or the margin.
   claim every method except [apply] { @battery.monitor.tolerance == old @battery.monitor.tolerance }
 
+  // Neither time nor a caller's coming or going ends a trip, or lets any charge through.
+  claim every method except [apply] {
+    if old @battery.is_tripped() {
+      @battery.switches == old @battery.switches
+        and @battery.charged == old @battery.charged
+        and @battery.discharged == old @battery.discharged
+    }
+  }
+
   // No id is given out twice, so a newcomer can't pass for the controller.
   claim every method except [join] { @callers_seen == old @callers_seen }
 
@@ -84,9 +93,11 @@ pub fn State.apply(edit self, caller: CallerId, command: Command) fails Refusal 
   // A refusal changes nothing.
   claim if fails { identical(self, old self) }
 
-  // A free pack goes to whoever asks for it. Asking again changes nothing.
+  // A free pack goes to whoever asks for it, unless it has tripped. Asking again changes nothing.
   claim if command is :connect {
-    if old @battery.switches is :open(_) {
+    if old @battery.is_tripped() {
+      fails Refusal.tripped
+    } else if old @battery.switches is :open(_) {
       succeeds and @battery.switches == :precharging(0) and @controller() == caller
     } else {
       succeeds == (old @controller() == caller) and identical(self, old self)
@@ -96,8 +107,21 @@ pub fn State.apply(edit self, caller: CallerId, command: Command) fails Refusal 
   // Anyone can open the switches.
   claim if command is :disconnect { succeeds and @battery.switches is :open(_) }
 
-  // No other kind of request touches them, or the current that was asked for.
-  claim command is :connect | :disconnect | :request_current(_)
+  // Anyone's reset clears a trip that's 1,000 ticks old, and leaves the switches open. No other
+  // request ends a trip, and with none on show a reset does nothing.
+  claim if old @battery.switches is :open(some(:tripped(_, at_tick))) {
+    if command is :reset and @battery.ticks >= at_tick + 1_000 {
+      succeeds and @battery.switches == :open(none)
+    } else {
+      @battery.switches == old @battery.switches
+        and (command is not :reset or fails Refusal.tripped)
+    }
+  } else if command is :reset {
+    succeeds and identical(self, old self)
+  }
+
+  // No other kind of request touches the switches, or the current that was asked for.
+  claim command is :connect | :disconnect | :reset | :request_current(_)
     or @battery.switches == old @battery.switches
 
   // A failure is injected as it was described, and into just the cell that was named.
@@ -139,10 +163,15 @@ pub fn State.apply(edit self, caller: CallerId, command: Command) fails Refusal 
   match command {
     :connect => {
       @check_not_in_use(caller)
+      if @battery.is_tripped() { fail Refusal.tripped }
       @connected_by = caller
       @battery.connect()
     }
     :disconnect => @battery.disconnect()  // Anyone may, as with an emergency stop.
+    :reset => {
+      if @battery.is_too_soon_to_reset() { fail Refusal.tripped }
+      @battery.reset()
+    }
     :request_current(milliamps) => {
       @check_not_in_use(caller)
       if @battery.switches is not :connected(_) { fail Refusal.not_connected }
