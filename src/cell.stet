@@ -42,6 +42,11 @@ pub type Fullness = Int where 0 <= it <= 1_000_000
 
 pub type AmbientCelsius = Int where -128 <= it <= 127
 
+pub type Direction = charging | discharging
+
+// What sets one of a cell's limits.
+pub type Reason = full_rating | temperature | voltage_or_charge
+
 // What can go wrong with a cell, or around it.
 pub data Condition { resistance: Milliohms, ambient_celsius: AmbientCelsius, leak_milliamps: u16 }
 
@@ -185,6 +190,43 @@ pub fn Cell.discharge_limit(self) -> Milliamps {
   claim not @may_give(result + 1, floor: 3_000_000)
 
   @supply_limit(floor_voltage)
+}
+
+pub fn Cell.limit(self, direction: Direction) -> Milliamps {
+  match direction {
+    :charging => @charge_limit()
+    :discharging => @discharge_limit()
+  }
+}
+
+pub fn Cell.reason_for_limit(self, direction: Direction) -> Reason {
+  // It's the first of the three that equals the limit.
+  claim (result is :full_rating) == match direction {
+    :charging => @charge_limit() == @capacity_mah
+    :discharging => @discharge_limit() == 2 * @capacity_mah
+  }
+
+  claim (result is :voltage_or_charge) == match direction {
+    :charging => @charge_limit() < @rated_charge()
+    :discharging => @discharge_limit() < @rated_discharge()
+  }
+
+  // A mild temperature is never blamed.
+  claim result is not :temperature or not (10_000_000 <= @temperature() <= 40_000_000)
+
+  (full, reduced) = match direction {
+    :charging => (Int(@capacity_mah), @rated_charge())
+    :discharging => (2 * @capacity_mah, @rated_discharge())
+  }
+
+  limit = @limit(direction)
+  if limit == full {
+    :full_rating
+  } else if limit == reduced {
+    :temperature
+  } else {
+    :voltage_or_charge
+  }
 }
 
 // The most that the cell may give to a precharge.

@@ -54,3 +54,15 @@ test "a leak stops when the cell is empty" {
   for _ in 0..100 { one.tick(0, is_bleeding: false) }
   expect one.charge == 0 and one.leaked == one.initial_charge
 }
+
+test "where two reasons give the same limit, the first is named" {
+  // At 90%, 5 mΩ lets 20 A in before the cell reaches 4.2 V, and 10 mΩ lets in half of that.
+  (resistance, ambient_celsius, limit, reason) = each(
+    (5, 25, 20_000, Reason.full_rating),
+    (6, 25, 16_666, Reason.voltage_or_charge),
+    (10, 45, 10_000, Reason.temperature),
+    (11, 45, 9_090, Reason.voltage_or_charge),
+  )
+  one = Cell(20_000, Condition { ..healthy(resistance), ambient_celsius }, 90)
+  expect one.charge_limit() == limit and one.reason_for_limit(:charging) == reason
+}

@@ -224,6 +224,9 @@ test "no request but an advance moves time or charge" with scenarios {
     current_request(-5_000),
     [0x11, 1, 0, 9, 30, 0xff, 0xff],
     [0x12, 0xff, 0xff],
+    [0x13, 0, 1, 0, 0],
+    [0x06],
+    [0x07],
     [0x04],
     [0x03],
   ]
@@ -477,6 +480,7 @@ fn hold_current(milliamps: i32, ticks: u16) -> Status {
 test "firmware that draws far too much trips the pack after 200 ticks" with scenarios {
   with_connected_pack(() => {
     expect hold_current(-500_000, 199) is Status { switches: :connected, current: -36_642, .. }
+    expect read_causes("a").count == 199
     expect advance("a", 1)
       is Status { switches: :open, fault: 5, current: 0, discharged: 73_889_360, .. }
   })
@@ -487,6 +491,7 @@ test "offences in both directions add up, and the last one names the fault" with
     _ = hold_current(500_000, 150)
     _ = hold_current(0, 50)
     expect hold_current(-500_000, 99).switches is :connected
+    expect read_causes("a").count == 199
     expect advance("a", 1).fault == 5
   })
 }
@@ -495,6 +500,7 @@ test "a request may be over its limit by the margin, and no more" with scenarios
   with_connected_pack(() => {
     _ = set_tolerance("rig", grace: 1, margin: 1_000)
     expect hold_current(19_321, 100).switches is :connected
+    expect read_causes("a") is Causes { count: 0, grace: 1, margin: 1_000, .. }
     expect hold_current(19_322, 1) is Status { switches: :open, fault: 4, charged: 18_504_210, .. }
   })
 }
@@ -503,7 +509,9 @@ test "with a grace of 0, nothing trips" with scenarios {
   with_connected_pack(() => {
     _ = set_tolerance("rig", grace: 0, margin: 0)
     expect call_for_status("rig", [0x11, 5, 0, 6, 5, 0, 0]).charge_limit == 9_926
+    expect read_causes("rig") is Causes { charge: (5, 2), discharge: (4, 1), .. }
     expect hold_current(500_000, 6_000) is Status { switches: :connected, current: 11_135, .. }
+    expect read_causes("rig") is Causes { count: 0, grace: 0, margin: 0, .. }
   })
 }
 
@@ -549,5 +557,52 @@ test "with no trip on show, a reset changes nothing" with scenarios {
     _ = call_for_status("b", [0x11, 3, 0, 5, 70, 0, 0])
     overheated = advance("b", 1)
     expect overheated.fault == 3 and reset("b") == overheated
+  })
+}
+
+// ## The cause
+
+// Each limit has a cell and a reason.
+data Causes { charge: (u8, u8), discharge: (u8, u8), count: Int, grace: Int, margin: Int }
+
+fn read_causes(connection: Str) -> Causes {
+  body = call(connection, [0x07])
+  var fields = cursor.new(body)
+  _ = parse_status(edit fields)
+  causes = Causes {
+    charge: (fields.u8(), fields.u8()),
+    discharge: (fields.u8(), fields.u8()),
+    count: fields.be16(),
+    grace: fields.be16(),
+    margin: fields.be16(),
+  }
+
+  expect fields.is_at_end()
+  causes
+}
+
+test "the limits have causes only while the pack is connected" with scenarios {
+  with_server([], () => {
+    unconnected = Causes { charge: (0, 0), discharge: (0, 0), count: 0, grace: 200, margin: 1_000 }
+    expect read_causes("rig") == unconnected
+    _ = connect("a")
+    expect read_causes("rig") == unconnected
+    _ = advance("a", 300)
+    expect read_causes("rig") == Causes { ..unconnected, charge: (4, 1), discharge: (4, 1) }
+    _ = hold_current(-500_000, 200)
+    expect read_causes("rig") == unconnected
+  })
+}
+
+test "firmware that backs off in time from a failing cell isn't tripped" with scenarios {
+  with_connected_pack(() => {
+    _ = request_current("a", -30_000)
+    expect call_for_status("rig", [0x11, 3, 0x01, 0x90, 25, 0, 0])
+      is Status { charge_limit: 950, discharge_limit: 2_049, .. }
+    expect read_causes("rig") is Causes { charge: (3, 3), discharge: (3, 3), .. }
+
+    _ = advance("a", 80)
+    expect hold_current(-1_000, 30).switches is :connected
+    expect read_causes("rig").count == 50
   })
 }

@@ -1,7 +1,7 @@
 // A string of cells in series, the switches that join it to the inverter, and the inverter's
 // capacitor. Time passes only in `tick`.
-import ./cell { Cell, Condition }
-import ./trip { Direction, Monitor, Tolerance }
+import ./cell { Cell, Condition, Direction, Reason }
+import ./trip { Monitor, Tolerance }
 import ./units { Microcoulombs, Microvolts, Milliamps }
 
 const max_cells = 255  // The protocol numbers the cells with one byte.
@@ -27,6 +27,9 @@ pub type Fault =
 
 // The main switch is closed only in `connected`.
 pub type Switches = open(fault: Fault?) | precharging(ticks: Size) | connected(requested: i32)
+
+// Which cell sets one of the pack's limits, and why.
+pub data Cause { index: u8, reason: Reason }
 
 pub type Pack {
   pub readonly cells: Cells,
@@ -248,6 +251,31 @@ pub fn Pack.discharge_limit(self) -> Milliamps {
   }
 
   if @switches is :connected(_) { lowest(@cells, one => one.discharge_limit()) } else { 0 }
+}
+
+pub fn Pack.cause_of_limit(self, direction: Direction) -> Cause? {
+  claim never panics
+  claim (result is not none) == (@switches is :connected(_))
+
+  // It's the lowest-numbered cell whose own limit is the pack's.
+  claim if result is some(cause) {
+    cause.index < @cells.size
+      and cause.reason == @cells[cause.index].reason_for_limit(direction)
+      and @is_limited_by(@cells[cause.index], direction)
+      and every earlier in 0..Int(cause.index) { not @is_limited_by(@cells[earlier], direction) }
+  }
+
+  if @switches is not :connected(_) { return none }
+  index =
+    @cells.find_min_by(one => one.limit(direction)) else panic("a string has at least one cell")
+  Cause { index: u8(index), reason: @cells[index].reason_for_limit(direction) }
+}
+
+spec fn Pack.is_limited_by(self, one: Cell, direction: Direction) -> Bool {
+  match direction {
+    :charging => one.charge_limit() == @charge_limit()
+    :discharging => one.discharge_limit() == @discharge_limit()
+  }
 }
 
 fn lowest(cells: Cells, measure: fn(Cell) -> Int) -> Int {

@@ -168,6 +168,16 @@ test "a capacitor that was left above the string has to fall before the switch c
   expect battery.switches == :connected(0)
 }
 
+test "of the cells that share the lowest limit, the first is named" {
+  capacities = [20_000, 19_000, 19_000]
+  var battery = connected_pack(capacities.map(capacity => healthy_cell(capacity, 5, 50)))
+  direction = each(Direction.all)
+  expect battery.cause_of_limit(direction) == Cause { index: 1, reason: :full_rating }
+
+  battery.set_condition(2, Condition { ..healthy(5), ambient_celsius: 55 })
+  expect battery.cause_of_limit(direction) == Cause { index: 2, reason: :temperature }
+}
+
 // ## Balancing
 
 test "the fuller cells are bled down to the emptiest, and no further" {

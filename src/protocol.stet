@@ -1,13 +1,13 @@
 // The bytes on the wire, which README.md lays out. Every number is big-endian.
 import cursor
-import ./cell { Cell, Condition }
-import ./pack { Fault, Pack, Switches }
+import ./cell { Cell, Condition, Reason }
+import ./pack { Cause, Fault, Pack, Switches }
 import ./trip { Tolerance }
 import ./units { Milliohms }
 
 pub const max_request_size = 16
 
-pub type Request = read_status | read_cells | advance(ticks: u16) | change(Command)
+pub type Request = read_status | read_cells | read_causes | advance(ticks: u16) | change(Command)
 
 pub type Command =
   | connect
@@ -47,6 +47,7 @@ fn read_request(edit fields: cursor.Cursor) -> Request {
     0x04 => :change(:disconnect)
     0x05 => :change(:request_current(i32.wrap(fields.be32())))
     0x06 => :change(:reset)
+    0x07 => :read_causes
     0x10 => :advance(fields.be16())
     0x11 => :change(:set_condition(fields.u8(), read_condition(edit fields)))
     0x12 => :change(:set_bus_leak(fields.be16()))
@@ -112,6 +113,29 @@ pub fn cells_frame(battery: Pack) -> List<u8> {
   frame(body)
 }
 
+pub fn causes_frame(battery: Pack) -> List<u8> {
+  claim never panics
+  claim result.size == 2 + 61 and result.be16(0) == 61 and shows_status(result[2..], battery)
+  claim shows_cause(result, 2 + 51, battery.cause_of_limit(:charging))
+    and shows_cause(result, 2 + 53, battery.cause_of_limit(:discharging))
+    and result.be16(2 + 55) == battery.monitor.count
+    and result.be16(2 + 57) == battery.monitor.tolerance.grace
+    and result.be16(2 + 59) == battery.monitor.tolerance.margin
+
+  var body = status(battery)
+  put_cause(edit body, battery.cause_of_limit(:charging))
+  put_cause(edit body, battery.cause_of_limit(:discharging))
+  body.put_be16(battery.monitor.count)
+  body.put_be16(battery.monitor.tolerance.grace)
+  body.put_be16(battery.monitor.tolerance.margin)
+  frame(body)
+}
+
+fn put_cause(edit body: List<u8>, cause: Cause?) {
+  body.push(cause?.index else 0)
+  body.push(reason_code(cause?.reason))
+}
+
 fn status(battery: Pack) -> List<u8> {
   claim result.size == 51 and shows_status(result, battery)
 
@@ -143,6 +167,13 @@ table fault_code(fault: Fault?) -> u8 {
   some(:tripped(:discharging, _)) => 5
 }
 
+table reason_code(reason: Reason?) -> u8 {
+  none                     => 0
+  some(:full_rating)       => 1
+  some(:temperature)       => 2
+  some(:voltage_or_charge) => 3
+}
+
 fn twos_complement(number: Int) -> u32 { u32.wrap(i32(number)) }
 
 fn frame(body: [u8]) -> List<u8> { concat([u16(body.size).be_bytes(), body]) }
@@ -159,6 +190,7 @@ spec fn asks_for(body: [u8], request: Request) -> Bool {
     :change(:request_current(milliamps)) =>
       body.size == 5 and body[0] == 0x05 and has_i32(body, 1, milliamps)
     :change(:reset) => body == [0x06]
+    :read_causes => body == [0x07]
     :advance(ticks) => body.size == 3 and body[0] == 0x10 and body.be16(1) == ticks
     :change(:set_condition(index, condition)) => body.size == 7
       and body[0] == 0x11
@@ -213,6 +245,17 @@ spec fn shows_cell(body: [u8], at: Int, one: Cell, current: Int, is_bleeding: Bo
     and has_u64(body, at + 23, one.initial_charge)
     and has_u64(body, at + 31, one.bled)
     and has_u64(body, at + 39, one.leaked)
+}
+
+spec fn shows_cause(body: [u8], at: Int, cause: Cause?) -> Bool {
+  (cell_number, reason) = match cause {
+    none => (0, 0)
+    some(Cause { index, reason: :full_rating }) => (Int(index), 1)
+    some(Cause { index, reason: :temperature }) => (Int(index), 2)
+    some(Cause { index, reason: :voltage_or_charge }) => (Int(index), 3)
+  }
+
+  0 <= at <= body.size - 2 and body[at] == cell_number and body[at + 1] == reason
 }
 
 spec fn has_u32(body: [u8], at: Int, number: Int) -> Bool {

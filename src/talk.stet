@@ -55,6 +55,7 @@ fn answer(edit connection: listener.Connection, caller: CallerId, request: Reque
   match request {
     :read_status => read_status()
     :read_cells => shared_state.read(Shared, shared => protocol.cells_frame(shared.battery))
+    :read_causes => shared_state.read(Shared, shared => protocol.causes_frame(shared.battery))
     :advance(ticks) => {
       connection.flush()  // Earlier replies needn't wait for it.
       pacing.advance(ticks, () => check_not_reset(edit connection)) catch pacing.CutShort(_) {

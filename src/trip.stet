@@ -1,7 +1,5 @@
 // Counts the ticks in which firmware asks for more than the limit, and says when to trip.
 
-pub type Direction = charging | discharging
-
 pub data Tolerance {
   grace: u16,   // The count that trips the pack. At 0, nothing does.
   margin: u16,  // How many milliamps a request may be over its limit without offending.
