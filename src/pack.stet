@@ -1,6 +1,7 @@
 // A string of cells in series, the switches that join it to the inverter, and the inverter's
 // capacitor. Time passes only in `tick`.
 import ./cell { Cell, Condition, Direction, Reason }
+import ./record { Event, Kind, Record }
 import ./trip { Monitor, Tolerance }
 import ./units { Microcoulombs, Microvolts, Milliamps }
 
@@ -40,6 +41,7 @@ pub type Pack {
   pub readonly bus_leak_milliamps: u16 = 0,    // What a faulty inverter takes from its capacitor.
   capacitor_voltage: Microvolts = 0,           // This isn't used while the main switch is closed.
   pub readonly monitor: Monitor = Monitor(),
+  pub readonly record: Record = Record(),
 }
   // These are the ranges that let every state fit a reply. The capacitor's is a full string, and a
   // tick of the largest precharge current.
@@ -111,6 +113,20 @@ pub type Pack {
     }
   }
 
+  // **The record.** Its latest event always accounts for where the switches are.
+  claim is_accounted_for(@switches, @record.history)
+
+  // A request that moves the switches or clears a trip adds one event, and any other adds none.
+  claim every pub method except [tick] {
+    if is_same_position(@switches, old @switches) {
+      @record.history == old @record.history
+    } else {
+      @record.history.last() is some(event)
+        and event.ticks == @ticks
+        and @record.history == old @record.history + [event]
+    }
+  }
+
 pub fn Pack.new(take cells: Cells) -> Pack {
   proved require every one in cells { one.accounted_charge() == 0 }
 
@@ -136,6 +152,40 @@ pub spec fn Pack.has_no_new_request_since(self, before: Pack) -> Bool {
     :precharging(_) => before.switches is :precharging(_)
     :connected(requested) =>
       @switches == before.switches or (requested == 0 and before.switches is :precharging(_))
+  }
+}
+
+spec fn is_same_position(one: Switches, other: Switches) -> Bool {
+  one == other or (one is :connected(_) and other is :connected(_))
+}
+
+spec fn is_accounted_for(switches: Switches, history: [Event]) -> Bool {
+  latest = history.last() else return switches == :open(none)
+  match latest.kind {
+    :precharge_began => switches is :precharging(_)
+    :switch_closed => switches is :connected(_)
+    :disconnected | :controller_left | :trip_reset => switches == :open(none)
+    :faulted(fault) => switches == :open(fault)
+  }
+}
+
+// Whether the record has gained just this event, at the present tick, or for none has gained
+// nothing.
+pub spec fn Pack.has_recorded(self, kind: Kind?, since: Pack) -> Bool {
+  @record.history == since.record.history + @as_events(kind)
+}
+
+spec fn Pack.as_events(self, happened: Kind?) -> [Event] {
+  if happened is some(kind) { [Event { ticks: @ticks, kind }] } else { [] }
+}
+
+// The event for what a tick did to the switches.
+spec fn Pack.switching_since(self, before: Pack) -> Kind? {
+  match (before.switches, @switches) {
+    (:open(_), _) => none
+    (_, :open(some(fault))) => :faulted(fault)
+    (:precharging(_), :connected(_)) => :switch_closed
+    else => none
   }
 }
 
@@ -353,7 +403,10 @@ pub fn Pack.bleeding(self) -> List<Bool> {
 pub fn Pack.connect(edit self) {
   require not @is_tripped()
 
-  if @switches is :open(_) { @switches = :precharging(0) }
+  if @switches is :open(_) {
+    @switches = :precharging(0)
+    @record.add(@ticks, :precharge_began)
+  }
 }
 
 // The request stands until the next one, or until the switches open.
@@ -367,7 +420,14 @@ pub fn Pack.request_current(edit self, requested: i32) {
 pub fn Pack.disconnect(edit self) {
   claim @switches is :open(_) and @fault() == old @fault()
 
-  if @switches is not :open(_) { @open(none) }
+  if @switches is not :open(_) { @open(:disconnected) }
+}
+
+// Opens the switches as a disconnect does, because the controller has gone.
+pub fn Pack.lose_controller(edit self) {
+  require @switches is not :open(_)
+
+  @open(:controller_left)
 }
 
 // Whether a trip is on show, and is too recent to be reset.
@@ -379,17 +439,22 @@ pub fn Pack.is_too_soon_to_reset(self) -> Bool {
 pub fn Pack.reset(edit self) {
   require not @is_too_soon_to_reset()
 
-  if @is_tripped() { @switches = :open(none) }
+  if @is_tripped() {
+    @switches = :open(none)
+    @record.add(@ticks, :trip_reset)
+  }
 }
 
-fn Pack.open(edit self, fault: Fault?) {
+fn Pack.open(edit self, why: Kind) {
   proved require @switches is not :open(_)
+  proved require why is :disconnected | :controller_left | :faulted(_)
 
   claim if old @current() == 0 { @voltage() == old @voltage() }
 
   @capacitor_voltage = @bus_voltage()
-  @switches = :open(fault)
+  @switches = if why is :faulted(fault) { :open(fault) } else { :open(none) }
   @monitor.clear_count()
+  @record.add(@ticks, why)
 }
 
 // ## Injected failures
@@ -440,6 +505,8 @@ pub fn Pack.tick(edit self) {
     not @is_tripped()
   }
 
+  claim @has_recorded(@switching_since(old self), since: old self)
+
   // Until the main switch closes, each milliamp that's supplied adds a millivolt to the capacitor,
   // and each that leaks takes one away. With no supply, the inverter also drains a 500th of it.
   claim if old @switches is not :connected(_) {
@@ -478,11 +545,13 @@ pub fn Pack.tick(edit self) {
 
   has_tripped = @monitor.count_tick(offence is not none)
   if has_tripped and offence is some(direction) {
-    @open(:tripped(direction, @ticks))
+    @open(:faulted(:tripped(direction, @ticks)))
   } else if @switches is not :open(_) and @cells.any(one => one.is_too_hot_or_cold()) {
-    @open(:temperature)
+    @open(:faulted(:temperature))
   } else if @switches is :precharging(ticks) {
     @switches = after_precharging(@cells, @capacitor_voltage, ticks + 1)
+    if @switches is :connected(_) { @record.add(@ticks, :switch_closed) }
+    if @switches is :open(some(fault)) { @record.add(@ticks, :faulted(fault)) }
   }
 }
 
@@ -491,7 +560,7 @@ pub fn Pack.tick(edit self) {
 pub fn tick_in_the_first_millennium(edit battery: Pack) {
   require battery.ticks * units.tick_ms <= 1_000 * 366 * 86_400_000
 
-  claim never panics
+  claim never panics except [record.out_of_numbers]
 
   battery.tick()
 }

@@ -371,3 +371,46 @@ test "a trip leaves the capacitor at the pack's voltage under load, as a disconn
   expect tripped.bus_voltage() == disconnected.bus_voltage()
   expect (tripped.bus_voltage() - tripped.voltage()).abs() >= 200_000
 }
+
+// ## The record
+
+fn Pack.events_from(self, number: u64) -> List<(Int, Kind)> {
+  @record.page(number).events.map(event => (Int(event.ticks), event.kind))
+}
+
+test "each change of the switches is recorded once, and a request that changes nothing isn't" {
+  var battery = even_pack(16, 50)
+  battery.disconnect()
+  for _ in 0..3 {
+    battery.connect()
+    battery.reset()
+    battery.run(2s)
+  }
+
+  battery.request_current(5)
+  battery.disconnect()
+  battery.disconnect()
+  battery.connect()
+  battery.lose_controller()
+  expect battery.events_from(1) == [
+    (0, :precharge_began),
+    (257, :switch_closed),
+    (600, :disconnected),
+    (600, :precharge_began),
+    (600, :controller_left),
+  ]
+}
+
+test "each fault that ends a precharge is recorded" {
+  (condition, ticks, fault) = each(
+    (healthy(5), 500, Fault.precharge_timeout),
+    (healthy(65_535), 1, Fault.weak_cell),
+    (Condition { ..healthy(5), ambient_celsius: 60 }, 1, Fault.temperature),
+  )
+  var battery = even_pack(16, 50)
+  battery.set_bus_leak(1_000)
+  battery.set_condition(0, condition)
+  battery.connect()
+  battery.run(6s)
+  expect battery.events_from(2) == [(ticks, :faulted(fault))]
+}

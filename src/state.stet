@@ -3,6 +3,7 @@
 import shared_state { SharedState }
 import ./pack { Pack }
 import ./protocol { Command, Refusal }
+import ./record { Kind }
 
 pub shared port Shared = SharedState<State>
 
@@ -44,6 +45,9 @@ pub type State {
     }
   }
 
+  // An event never changes, or moves to another number.
+  claim every method { @battery.record.carries_on(old @battery.record) }
+
   // No id is given out twice, so a newcomer can't pass for the controller.
   claim every method except [join] { @callers_seen == old @callers_seen }
 
@@ -63,14 +67,14 @@ pub fn State.join(edit self) -> CallerId {
 
 // Nobody is left to obey the limits once the controller has gone.
 pub fn State.leave(edit self, caller: CallerId) {
-  claim never panics
+  claim never panics except [record.out_of_numbers]
   claim if old @controller() == caller {
-    @battery.switches is :open(_)
+    @battery.switches is :open(_) and @battery.has_recorded(:controller_left, since: old @battery)
   } else {
     identical(self, old self)
   }
 
-  if @controller() == caller { @battery.disconnect() }
+  if @controller() == caller { @battery.lose_controller() }
 }
 
 // The caller who connected the pack controls it until the switches open.
@@ -85,7 +89,7 @@ fn State.check_not_in_use(self, caller: CallerId) fails Refusal {
 }
 
 pub fn State.apply(edit self, caller: CallerId, command: Command) fails Refusal {
-  claim never panics
+  claim never panics except [record.out_of_numbers]
 
   // Nobody takes control from another caller without the switches opening first.
   claim if old @controller() is some(owner) { @connected_by == owner }
@@ -158,6 +162,19 @@ pub fn State.apply(edit self, caller: CallerId, command: Command) fails Refusal 
     } else {
       fails and identical(self, old self)
     }
+  }
+
+  // A request is recorded just when it moves the switches or clears a trip.
+  claim {
+    spec kind: Kind? = match command {
+      _ if @battery.switches == old @battery.switches => none
+      :connect => :precharge_began
+      :disconnect => :disconnected
+      :reset => :trip_reset
+      else => none
+    }
+
+    @battery.has_recorded(kind, since: old @battery)
   }
 
   match command {
