@@ -32,6 +32,9 @@ pub type Switches = open(fault: Fault?) | precharging(ticks: Size) | connected(r
 // Which cell sets one of the pack's limits, and why.
 pub data Cause { index: u8, reason: Reason }
 
+// A request that was too far over its limit as a tick began.
+pub data Offence { requested: i32, limit: u32, cause: Cause }
+
 pub type Pack {
   pub readonly cells: Cells,
   pub readonly switches: Switches = :open(none),
@@ -105,6 +108,9 @@ pub type Pack {
   }
 
   claim every method except [set_tolerance] { @monitor.tolerance == old @monitor.tolerance }
+  claim every method except [tick] {
+    @monitor.last_tick_offended == old @monitor.last_tick_offended
+  }
 
   // **The latch.** Nothing but a reset ends a trip, and no charge passes the switches meanwhile.
   claim every method except [reset] {
@@ -163,9 +169,9 @@ spec fn is_accounted_for(switches: Switches, history: [Event]) -> Bool {
   latest = history.last() else return switches == :open(none)
   match latest.kind {
     :precharge_began => switches is :precharging(_)
-    :switch_closed => switches is :connected(_)
+    :switch_closed | :offence_began(_) | :offence_ended => switches is :connected(_)
     :disconnected | :controller_left | :trip_reset => switches == :open(none)
-    :faulted(fault) => switches == :open(fault)
+    :faulted(fault, _) => switches == :open(fault)
   }
 }
 
@@ -179,11 +185,21 @@ spec fn Pack.as_events(self, happened: Kind?) -> [Event] {
   if happened is some(kind) { [Event { ticks: @ticks, kind }] } else { [] }
 }
 
+// The event for an offence that a tick would begin or end.
+spec fn Pack.offence_event(self, offence: Offence?) -> Kind? {
+  match (offence, @monitor.last_tick_offended, @switches) {
+    (some(begun), false, _) => :offence_began(begun)
+    (none, true, :connected(_)) => :offence_ended
+    else => none
+  }
+}
+
 // The event for what a tick did to the switches.
-spec fn Pack.switching_since(self, before: Pack) -> Kind? {
-  match (before.switches, @switches) {
+spec fn switching_event(before: Switches, after: Switches, offence: Offence?) -> Kind? {
+  match (before, after) {
     (:open(_), _) => none
-    (_, :open(some(fault))) => :faulted(fault)
+    (_, :open(some(fault))) if fault is :tripped(_, _) => :faulted(fault, offence)
+    (_, :open(some(fault))) => :faulted(fault, none)
     (:precharging(_), :connected(_)) => :switch_closed
     else => none
   }
@@ -349,15 +365,29 @@ spec fn Pack.next_count(self) -> Int {
 
 spec fn Pack.is_about_to_trip(self) -> Bool { 0 < @monitor.tolerance.grace <= @next_count() }
 
-// The direction in which the request is over its limit by more than the margin, if it is. The
-// current is held to that limit, so a tick needn't search the cells for it again.
-fn Pack.offence(self, current: Milliamps) -> Direction? {
+// The offence of a tick that began now, if any. The current is held to the limit, so the cells are
+// only searched once it's known that there is one.
+fn Pack.offence(self, current: Milliamps) -> Offence? {
   proved require current == @current()
 
+  claim never panics
   claim (result is not none) == @is_offending()
+  claim if result is some(offence) {
+    offence.requested == @requested_current()
+      and if offence.requested > 0 {
+        offence.limit == @charge_limit() and offence.cause == @cause_of_limit(:charging)
+      } else {
+        offence.limit == @discharge_limit() and offence.cause == @cause_of_limit(:discharging)
+      }
+  }
 
   :connected(requested) = @switches else return none
   if (requested - current).abs() <= @monitor.tolerance.margin { return none }
+  cause = @cause_of_limit(direction_of(requested)) else panic("the pack is connected")
+  Offence { requested, limit: u32(current.abs()), cause }
+}
+
+fn direction_of(requested: i32) -> Direction {
   if requested > 0 { :charging } else { :discharging }
 }
 
@@ -447,12 +477,12 @@ pub fn Pack.reset(edit self) {
 
 fn Pack.open(edit self, why: Kind) {
   proved require @switches is not :open(_)
-  proved require why is :disconnected | :controller_left | :faulted(_)
+  proved require why is :disconnected | :controller_left | :faulted(_, _)
 
   claim if old @current() == 0 { @voltage() == old @voltage() }
 
   @capacitor_voltage = @bus_voltage()
-  @switches = if why is :faulted(fault) { :open(fault) } else { :open(none) }
+  @switches = if why is :faulted(fault, _) { :open(fault) } else { :open(none) }
   @monitor.clear_count()
   @record.add(@ticks, why)
 }
@@ -505,7 +535,15 @@ pub fn Pack.tick(edit self) {
     not @is_tripped()
   }
 
-  claim @has_recorded(@switching_since(old self), since: old self)
+  // It records the start or end of an offence, then any change of the switches, and nothing else.
+  claim @monitor.last_tick_offended == old @is_offending()
+  claim {
+    spec offended = old @offence(@current())
+    @record.history
+      == old @record.history
+        + @as_events((old self).offence_event(offended))
+        + @as_events(switching_event(old @switches, @switches, offended))
+  }
 
   // Until the main switch closes, each milliamp that's supplied adds a millivolt to the capacitor,
   // and each that leaks takes one away. With no supply, the inverter also drains a 500th of it.
@@ -543,15 +581,21 @@ pub fn Pack.tick(edit self) {
     @capacitor_voltage = next_capacitor_voltage(@capacitor_voltage, -current, @bus_leak_milliamps)
   }
 
+  if offence is some(begun) {
+    if not @monitor.last_tick_offended { @record.add(@ticks, :offence_began(begun)) }
+  } else if @monitor.last_tick_offended and @switches is :connected(_) {
+    @record.add(@ticks, :offence_ended)
+  }
+
   has_tripped = @monitor.count_tick(offence is not none)
-  if has_tripped and offence is some(direction) {
-    @open(:faulted(:tripped(direction, @ticks)))
+  if has_tripped and offence is some(last) {
+    @open(:faulted(:tripped(direction_of(last.requested), @ticks), last))
   } else if @switches is not :open(_) and @cells.any(one => one.is_too_hot_or_cold()) {
-    @open(:faulted(:temperature))
+    @open(:faulted(:temperature, none))
   } else if @switches is :precharging(ticks) {
     @switches = after_precharging(@cells, @capacitor_voltage, ticks + 1)
     if @switches is :connected(_) { @record.add(@ticks, :switch_closed) }
-    if @switches is :open(some(fault)) { @record.add(@ticks, :faulted(fault)) }
+    if @switches is :open(some(fault)) { @record.add(@ticks, :faulted(fault, none)) }
   }
 }
 

@@ -412,5 +412,70 @@ test "each fault that ends a precharge is recorded" {
   battery.set_condition(0, condition)
   battery.connect()
   battery.run(6s)
-  expect battery.events_from(2) == [(ticks, :faulted(fault))]
+  expect battery.events_from(2) == [(ticks, :faulted(fault, none))]
+}
+
+test "an offence that's cut off by the switches has no end, and the next has its own start" {
+  var battery = pack_with_tolerance(200, 0)
+  offence = Offence {
+    requested: 20_001,
+    limit: 20_000,
+    cause: Cause { index: 0, reason: :full_rating },
+  }
+
+  for _ in 0..2 {
+    battery.request_current(20_001)
+    battery.tick()
+    battery.set_tolerance(battery.monitor.tolerance)  // The same offence goes on.
+    battery.tick()
+    battery.request_current(0)
+    battery.disconnect()
+    battery.connect()
+    battery.tick()
+  }
+
+  expect battery.events_from(3)[..5] == [
+    (301, :offence_began(offence)),
+    (302, :disconnected),
+    (302, :precharge_began),
+    (303, :switch_closed),
+    (304, :offence_began(offence)),
+  ]
+}
+
+test "an offence begins or ends before a temperature fault in the same tick, which has no cause" {
+  offence = Offence {
+    requested: 500_000,
+    limit: 0,
+    cause: Cause { index: 1, reason: :temperature },
+  }
+
+  (first, second, kind) =
+    each((0, 500_000, Kind.offence_began(offence)), (500_000, 0, Kind.offence_ended))
+  var battery = pack_with_tolerance(200, 0)
+  battery.request_current(i32(first))
+  battery.tick()
+  battery.request_current(i32(second))
+  battery.set_condition(1, Condition { ..healthy(5), ambient_celsius: 60 })
+  battery.run(1s)
+  expect battery.events_from(3).last_items(2) == [(302, kind), (302, :faulted(:temperature, none))]
+}
+
+test "a trip records the limit as its tick began, though the tick lowers it" {
+  var battery = connected_pack([healthy_cell(1_000, 5, 50), healthy_cell(1_000, 100, 3)])
+  battery.set_condition(1, Condition { ..healthy(100), leak_milliamps: 65_535 })
+  battery.set_tolerance(Tolerance { grace: 2, margin: 0 })
+  battery.request_current(-2_000)
+  var offences = List<Offence>()
+  for _ in 0..2 {
+    cause = Cause { index: 1, reason: :voltage_or_charge }
+    offences.push(Offence { requested: -2_000, limit: u32(battery.discharge_limit()), cause })
+    battery.tick()
+  }
+
+  expect offences[0].limit > offences[1].limit > battery.cells[1].discharge_limit()
+  expect battery.events_from(3) == [
+    (301, :offence_began(offences[0])),
+    (302, :faulted(:tripped(:discharging, 302), offences[1])),
+  ]
 }

@@ -1,5 +1,5 @@
 // The pack's record of what has happened to it. Events are numbered from 1, by their order.
-import ./pack { Fault }
+import ./pack { Fault, Offence }
 
 const max_kept = 1_000
 const max_page_size = 100
@@ -9,8 +9,10 @@ pub type Kind =
   | switch_closed
   | disconnected
   | controller_left
-  | faulted(Fault)
+  | faulted(Fault, Offence?)  // Only a trip has an offence.
   | trip_reset
+  | offence_began(Offence)
+  | offence_ended
 
 pub data Event { ticks: Size, kind: Kind }
 

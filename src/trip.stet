@@ -8,6 +8,7 @@ pub data Tolerance {
 pub type Monitor {
   pub readonly tolerance: Tolerance = Tolerance { grace: 200, margin: 1_000 },
   pub readonly count: u16 = 0,
+  pub readonly last_tick_offended: Bool = false,
 }
   // The count never rests at the grace, so it can't step over it.
   claim @count == 0 or @count < @tolerance.grace
@@ -23,6 +24,7 @@ pub fn Monitor.clear_count(edit self) { @count = 0 }
 
 // Returns whether this tick trips the pack.
 pub fn Monitor.count_tick(edit self, offends: Bool) -> Bool {
+  @last_tick_offended = offends
   if not offends or @tolerance.grace == 0 {
     if @count > 0 { @count -= 1 }
     return false
