@@ -482,7 +482,7 @@ fn Pack.open(edit self, why: Kind) {
   claim if old @current() == 0 { @voltage() == old @voltage() }
 
   @capacitor_voltage = @bus_voltage()
-  @switches = if why is :faulted(fault, _) { :open(fault) } else { :open(none) }
+  @switches = :open(why.fault())
   @monitor.clear_count()
   @record.add(@ticks, why)
 }

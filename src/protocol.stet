@@ -1,13 +1,20 @@
 // The bytes on the wire, which README.md lays out. Every number is big-endian.
 import cursor
 import ./cell { Cell, Condition, Reason }
-import ./pack { Cause, Fault, Pack, Switches }
+import ./pack { Cause, Fault, Offence, Pack, Switches }
+import ./record { Event, Kind }
 import ./trip { Tolerance }
 import ./units { Milliohms }
 
 pub const max_request_size = 16
 
-pub type Request = read_status | read_cells | read_causes | advance(ticks: u16) | change(Command)
+pub type Request =
+  | read_status
+  | read_cells
+  | read_causes
+  | read_events(from: u64)
+  | advance(ticks: u16)
+  | change(Command)
 
 pub type Command =
   | connect
@@ -48,6 +55,7 @@ fn read_request(edit fields: cursor.Cursor) -> Request {
     0x05 => :change(:request_current(i32.wrap(fields.be32())))
     0x06 => :change(:reset)
     0x07 => :read_causes
+    0x08 => :read_events(fields.be64())
     0x10 => :advance(fields.be16())
     0x11 => :change(:set_condition(fields.u8(), read_condition(edit fields)))
     0x12 => :change(:set_bus_leak(fields.be16()))
@@ -131,6 +139,50 @@ pub fn causes_frame(battery: Pack) -> List<u8> {
   frame(body)
 }
 
+pub fn events_frame(battery: Pack, from: u64) -> List<u8> {
+  claim never panics
+  claim {
+    spec asked = battery.record.page(from)
+    result.size == 2 + 52 + 28 * asked.events.size
+      and result.be16(0) == u16(result.size - 2)
+      and shows_status(result[2..], battery)
+      and result[2 + 51] == asked.events.size
+      and every index, event in asked.events {
+        shows_event(result, 2 + 52 + 28 * index, asked.first_number + u64(index), event)
+      }
+  }
+
+  var body = status(battery)
+  page = battery.record.page(from)
+  body.push(u8(page.events.size))
+  for index, event in page.events {
+    invariant body.size == 52 + 28 * index
+    invariant shows_status(body, battery) and body[51] == page.events.size
+    invariant every done in 0..index {
+      shows_event(body, 52 + 28 * done, page.first_number + u64(done), page.events[done])
+    }
+
+    body.extend(event_bytes(page.first_number + u64(index), event))
+  }
+
+  frame(body)
+}
+
+fn event_bytes(number: u64, event: Event) -> List<u8> {
+  claim result.size == 28 and shows_event(result, 0, number, event)
+
+  offence = event.kind.offence()
+  var bytes = List<u8>()
+  bytes.put_be64(number)
+  bytes.put_be64(u64(event.ticks))
+  bytes.push(kind_code(event.kind))
+  bytes.push(fault_code(event.kind.fault()))
+  bytes.put_be32(twos_complement(offence?.requested else 0))
+  bytes.put_be32(offence?.limit else 0)
+  put_cause(edit bytes, offence?.cause)
+  bytes
+}
+
 fn put_cause(edit body: List<u8>, cause: Cause?) {
   body.push(cause?.index else 0)
   body.push(reason_code(cause?.reason))
@@ -174,6 +226,17 @@ table reason_code(reason: Reason?) -> u8 {
   some(:voltage_or_charge) => 3
 }
 
+table kind_code(kind: Kind) -> u8 {
+  :precharge_began  => 1
+  :switch_closed    => 2
+  :disconnected     => 3
+  :controller_left  => 4
+  :faulted(_, _)    => 5
+  :trip_reset       => 6
+  :offence_began(_) => 7
+  :offence_ended    => 8
+}
+
 fn twos_complement(number: Int) -> u32 { u32.wrap(i32(number)) }
 
 fn frame(body: [u8]) -> List<u8> { concat([u16(body.size).be_bytes(), body]) }
@@ -191,6 +254,7 @@ spec fn asks_for(body: [u8], request: Request) -> Bool {
       body.size == 5 and body[0] == 0x05 and has_i32(body, 1, milliamps)
     :change(:reset) => body == [0x06]
     :read_causes => body == [0x07]
+    :read_events(from) => body.size == 9 and body[0] == 0x08 and body.be64(1) == from
     :advance(ticks) => body.size == 3 and body[0] == 0x10 and body.be16(1) == ticks
     :change(:set_condition(index, condition)) => body.size == 7
       and body[0] == 0x11
@@ -256,6 +320,33 @@ spec fn shows_cause(body: [u8], at: Int, cause: Cause?) -> Bool {
   }
 
   0 <= at <= body.size - 2 and body[at] == cell_number and body[at + 1] == reason
+}
+
+spec fn shows_event(body: [u8], at: Int, number: u64, event: Event) -> Bool {
+  no_offence: Offence? = none
+  (kind, fault, offence) = match event.kind {
+    :precharge_began => (1, 0, no_offence)
+    :switch_closed => (2, 0, no_offence)
+    :disconnected => (3, 0, no_offence)
+    :controller_left => (4, 0, no_offence)
+    :faulted(:precharge_timeout, behind) => (5, 1, behind)
+    :faulted(:weak_cell, behind) => (5, 2, behind)
+    :faulted(:temperature, behind) => (5, 3, behind)
+    :faulted(:tripped(:charging, _), behind) => (5, 4, behind)
+    :faulted(:tripped(:discharging, _), behind) => (5, 5, behind)
+    :trip_reset => (6, 0, no_offence)
+    :offence_began(begun) => (7, 0, some(begun))
+    :offence_ended => (8, 0, no_offence)
+  }
+
+  0 <= at <= body.size - 28
+    and body.be64(at) == number
+    and has_u64(body, at + 8, event.ticks)
+    and body[at + 16] == kind
+    and body[at + 17] == fault
+    and has_i32(body, at + 18, offence?.requested else 0)
+    and has_u32(body, at + 22, offence?.limit else 0)
+    and shows_cause(body, at + 26, offence?.cause)
 }
 
 spec fn has_u32(body: [u8], at: Int, number: Int) -> Bool {

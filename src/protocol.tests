@@ -2,6 +2,7 @@ table body_size(opcode: u8) -> Int? {
   0x01..=0x04  => 1
   0x06 or 0x07 => 1
   0x05 or 0x13 => 5
+  0x08         => 9
   0x10 or 0x12 => 3
   0x11         => 7
   else         => none

@@ -14,6 +14,18 @@ pub type Kind =
   | offence_began(Offence)
   | offence_ended
 
+pub fn Kind.fault(self) -> Fault? {
+  if self is :faulted(fault, _) { fault } else { none }
+}
+
+pub fn Kind.offence(self) -> Offence? {
+  match self {
+    :faulted(_, offence) => offence
+    :offence_began(offence) => offence
+    else => none
+  }
+}
+
 pub data Event { ticks: Size, kind: Kind }
 
 // A run of events, with no gaps.

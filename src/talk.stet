@@ -56,6 +56,8 @@ fn answer(edit connection: listener.Connection, caller: CallerId, request: Reque
     :read_status => read_status()
     :read_cells => shared_state.read(Shared, shared => protocol.cells_frame(shared.battery))
     :read_causes => shared_state.read(Shared, shared => protocol.causes_frame(shared.battery))
+    :read_events(from) =>
+      shared_state.read(Shared, shared => protocol.events_frame(shared.battery, from))
     :advance(ticks) => {
       connection.flush()  // Earlier replies needn't wait for it.
       pacing.advance(ticks, () => check_not_reset(edit connection)) catch pacing.CutShort(_) {
