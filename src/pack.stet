@@ -257,6 +257,14 @@ pub fn Pack.voltage(self) -> Microvolts {
   @cells.sum(one => one.voltage(current))
 }
 
+// The voltage that these cells would show, if they were connected and asked for this current.
+spec fn voltage_under_load(cells: Cells, requested: i32) -> Int {
+  most = lowest(cells, one => one.charge_limit())
+  least = -lowest(cells, one => one.discharge_limit())
+  current = max(least, min(Int(requested), most))
+  cells.sum(one => one.resting_voltage() + current * one.condition.resistance)
+}
+
 // The voltage on the inverter's side of the main switch.
 pub fn Pack.bus_voltage(self) -> Microvolts {
   // The rules on the capacitor are about the number that a caller is shown.
@@ -480,6 +488,11 @@ fn Pack.open(edit self, why: Kind) {
   proved require why is :disconnected | :controller_left | :faulted(_, _)
 
   claim if old @current() == 0 { @voltage() == old @voltage() }
+  claim if old @switches is :connected(requested) {
+    @capacitor_voltage == voltage_under_load(@cells, requested)
+  }
+
+  claim @switches == :open(why.fault()) and @has_recorded(why, since: old self)
 
   @capacitor_voltage = @bus_voltage()
   @switches = :open(why.fault())
@@ -556,7 +569,7 @@ pub fn Pack.tick(edit self) {
   // A fault that opens the main switch leaves the capacitor at the pack's voltage. A trip breaks a
   // current, so for that it's the voltage that would be on show if the switch had stayed closed.
   claim if old @is_about_to_trip() {
-    @bus_voltage() == Pack { ..self, switches: old @switches }.voltage()
+    @bus_voltage() == voltage_under_load(@cells, old @requested_current())
   } else if old @switches is :connected(_) {
     @bus_voltage() == @voltage()
   }
@@ -588,6 +601,7 @@ pub fn Pack.tick(edit self) {
   }
 
   has_tripped = @monitor.count_tick(offence is not none)
+  prove has_tripped == old @is_about_to_trip()
   if has_tripped and offence is some(last) {
     @open(:faulted(:tripped(direction_of(last.requested), @ticks), last))
   } else if @switches is not :open(_) and @cells.any(one => one.is_too_hot_or_cold()) {
