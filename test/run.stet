@@ -7,6 +7,7 @@ import ./client { call, cell_count, receive, receive_any, send, u32_at, u64_at, 
 
 const status_size = 51
 const reading_size = 47
+const event_size = 28
 const few_files = 128
 
 fn check_cells(body: [u8]) {
@@ -35,6 +36,47 @@ fn check_many_polls_of_a_full_pack(port: net.Port) {
   for _ in 0..200 { watchers.push(net.connect("127.0.0.1", port)) }
   for caller in watchers { send(caller, [0x02]) }
   for caller in watchers { check_cells(receive(caller)) }
+}
+
+// Adds 1,000 events.
+fn fill_the_record(caller: net.Conn) {
+  for _ in 0..500 {
+    _ = call(caller, [0x03])
+    _ = call(caller, [0x04])
+  }
+}
+
+// Returns every kept event, and checks that there are 1,000 with no gaps.
+fn read_a_full_record(caller: net.Conn) -> List<List<u8>> {
+  var events = List<List<u8>>(), next = 0
+  loop {
+    body = call(caller, concat([[0x08], u64(next).be_bytes()]))
+    if body[status_size] == 0 { break }
+    for event in body[status_size + 1..].chunks(event_size) {
+      if next > 0 and u64_at(event, 0) != next { panic("the record has a gap") }
+      next = u64_at(event, 0) + 1
+      events.push(event)
+    }
+  }
+
+  if events.size != 1_000 { panic("{events.size} events were kept") }
+  events
+}
+
+// The last cell trips the pack after the longest grace, at the end of the longest advance.
+fn check_the_latest_trip(port: net.Port) {
+  inverter = net.connect("127.0.0.1", port)
+  fill_the_record(inverter)
+  _ = call(inverter, [0x03])
+  _ = call(inverter, [0x10, 0x01, 0xf4])
+  _ = call(inverter, [0x11, 254, 0x01, 0x90, 25, 0, 0])
+  _ = call(inverter, [0x13, 0xff, 0xff, 0xff, 0xff])
+  _ = call(inverter, [0x05, 0x80, 0, 0, 0])
+  if call(inverter, [0x07])[status_size + 2] != 254 { panic("the wrong cell was blamed") }
+  if call(inverter, [0x10, 0xff, 0xff])[2] != 5 { panic("the pack didn't trip") }
+
+  trip = read_a_full_record(net.connect("127.0.0.1", port))[999]
+  if u64_at(trip, 8) != 500 + 0xffff or trip[26] != 254 { panic("the trip's event is wrong") }
 }
 
 // If an advance held up other callers, every poll would see a whole number of them.
@@ -96,8 +138,14 @@ fn check_a_full_server(port: net.Port) {
 }
 
 // The server has little memory. Everyone whom it takes then polls without reading, which makes a
-// session hold as many replies as it ever does.
+// session hold as many replies as it ever does. A full record still has to take the controller's
+// leaving.
 fn check_callers_who_fall_behind(port: net.Port) {
+  inverter = net.connect("127.0.0.1", port)
+  tester = net.connect("127.0.0.1", port)
+  fill_the_record(tester)
+  _ = call(inverter, [0x03])
+
   polls = 1_000
   var watchers = List<net.Conn>()
   while try_join(port, [0x01]) is some(caller) { watchers.push(caller) }
@@ -106,6 +154,10 @@ fn check_callers_who_fall_behind(port: net.Port) {
   }
 
   _ = tasks.sleep(3s)
+
+  Net.shutdown(inverter)
+  if inverter.next() is not none { panic("the controller got a reply too many") }
+  if read_a_full_record(tester)[999][16] != 4 { panic("the controller's leaving was lost") }
 
   for caller in watchers {
     var owed = polls * (2 + status_size + 1 + cell_count * reading_size)
@@ -119,6 +171,7 @@ fn check_callers_who_fall_behind(port: net.Port) {
 fn main() {
   with_server(1_000, [], check_many_polls_of_a_full_pack)
   with_server(0, [], check_polls_during_long_advances)
+  with_server(0, [], check_the_latest_trip)
   file_limit = exec.ResourceLimit { resource: :files, soft: few_files, hard: few_files }
   with_server(0, [file_limit], check_a_full_server)
   little_memory = exec.EnvVar { name: "STET_MEMORY", value: "16M" }
