@@ -21,7 +21,7 @@ None.
 - A controller who closes its sending side hasn't gone until its requests have been answered, so a whole run can be piped in. A plain hang-up looks the same until a reply bounces. So a controller who hangs up during its own advance keeps the pack until that advance is over, and usually through one more if it had queued any.
 - A pack with an empty cell can't be charged once its switches are open and the capacitor has drained, since that cell can't supply the precharge.
 - The same options always give the same fresh pack. A restart also clears a trip, the record, the grace and the margin.
-- One valid request looks like STUN, and gets no reply if it's a connection's first: setting a cell to 8,466 mΩ and −92 °C, with a leak of 16,896 to 17,151 mA. That's the price of keeping web pages from opening the switches.
+- Two valid requests look like STUN, and get no reply as a connection's first: setting a cell to 8,466 mΩ and −92 °C, with a leak of 16,896 to 17,151 mA, and reading the record from a number of the form 0x??2112A442??????, which is over 9 × 10¹⁵. That's the price of keeping web pages from opening the switches.
 - Asking to connect again, as the controller, changes nothing. Nor does a disconnect while the switches are open, so a fault stays on show until the next connect, or for a trip until a reset. A reset leaves any other fault on show.
 - A tick counts as connected if the main switch is closed as it begins. So an offence that ends because the switches opened gets no event of kind 8.
 - Setting the grace and margin zeroes the count even if they're the same as before. It doesn't end an offence, so one that goes on gets no second event of kind 7.
@@ -33,5 +33,5 @@ None.
 - A shutdown gives advances about 3 s to finish. One that needs longer gets no reply, and its connection is closed.
 - Requests that arrived before a hang-up may still be carried out. But a TCP reset abandons its caller's advance within 500 ticks, unless over 64 KB of requests are queued behind it.
 - A full server may make room by dropping a caller whose first request hasn't arrived, with refusal 2. It never drops one who has been served.
-- When the main switch opens, for a request or a fault, the capacitor starts from the pack's voltage, and drains with a time constant of 5 s whenever no precharge is feeding it.
+- When the main switch opens, for a request or a fault, the capacitor starts from the pack's voltage under the load that it had, and drains with a time constant of 5 s whenever no precharge is feeding it.
 - A precharge's current is rounded up to a whole milliamp.

@@ -1,6 +1,6 @@
 # Battery Pack Manager
 
-A TCP server that simulates a battery pack of unequal cells, for inverter firmware to talk to. The pack precharges the inverter's capacitor before it closes its main switch, publishes current limits taken from its weakest cell, and bleeds its fullest cells. A caller can also make a cell fail, to see what the firmware does.
+A TCP server that simulates a battery pack of unequal cells, for inverter firmware to talk to. The pack precharges the inverter's capacitor before it closes its main switch, publishes current limits taken from its weakest cell, and bleeds its fullest cells. It trips on firmware that ignores the limits, and records why. A caller can also make a cell fail, to see what the firmware does.
 
     stet build
     tmp/main --listen 127.0.0.1:9000
@@ -27,17 +27,36 @@ def call(what, layout, *fields):
     pack.flush()
     reply = pack.read(int.from_bytes(pack.read(2), "big"))
     assert reply[0] == 0, f"refused with code {reply[0]}"
-    switches, _, _, volts, bus, current = struct.unpack_from(">BBQIIi", reply, 1)
+    volts, bus, current = struct.unpack_from(">IIi", reply, 11)
     print(f"{what:12} pack {volts / 1e6:5.2f} V  bus {bus / 1e6:5.2f} V  {current / 1e3:7.3f} A")
-    return switches
+    return reply
 
-while call("connect", "B", 0x03) != 2:
+while call("connect", "B", 0x03)[1] != 2:
     time.sleep(0.5)
 call("draw 10 A", "Bi", 0x05, -10_000)
 call("draw 500 A", "Bi", 0x05, -500_000)
 call("cell 3 fails", "BBHbH", 0x11, 3, 400, 25, 0)
 call("disconnect", "B", 0x04)
 ```
+
+A tester can go on to provoke a trip, and read its cause from the record:
+
+```python
+call("connect", "B", 0x03)
+call("wait 3 s", "BH", 0x10, 300)
+call("draw 30 A", "Bi", 0x05, -30_000)
+call("wait 2 s", "BH", 0x10, 200)
+
+events = struct.iter_unpack(">QQBBiIBB", call("read events", "BQ", 0x08, 0)[52:])
+for number, ticks, kind, fault, requested, limit, cell, reason in events:
+    if kind == 5:
+        print(f"fault {fault}: asked for {requested} mA, limit {limit}, cell {cell}, reason {reason}")
+
+call("wait 10 s", "BH", 0x10, 1_000)
+call("reset", "B", 0x06)
+```
+
+That prints `fault 5: asked for -30000 mA, limit 2049, cell 3, reason 3`. The pack tripped while discharging, since the failing cell's voltage allowed only 2 A.
 
 ## How the pack behaves
 Time moves in ticks of 10 ms. A positive current charges the cells. A cell rests at 2.8 V when it's empty and 4.2 V when it's full, and its resistance adds to that under current and warms it.
@@ -51,6 +70,11 @@ Time moves in ticks of 10 ms. A positive current charges the cells. A cell rests
   | Discharging | Twice that | −10 to 50 °C | −20 and 60 °C | At least 3 V |
 
   A cell that reaches −20 or 60 °C also opens the switches.
+- **The trip.** A tick *offends* if, as it begins, the main switch is closed and the requested current exceeds its direction's limit by more than the *margin*. A *count* rises by 1 with each offending tick, and falls by 1 with any other, never below 0. The tick that brings it to the *grace* moves its charge as usual, and then opens the switches with fault 4 or 5, by that tick's request. That outranks a temperature fault.
+
+  The grace starts at 200 ticks and the margin at 1,000 mA. Setting them zeroes the count, and so does opening the switches. With a grace of 0 the count stays 0 and nothing trips, but offences are still recorded.
+- **The latch.** After a trip nobody controls the pack, and nobody can connect it. Only a reset clears the fault, once 1,000 ticks have passed, and it leaves the switches open. With no trip on show, a reset succeeds and changes nothing.
+- **The record.** The pack keeps its latest 1,000 events, numbered from 1 without gaps. Reading removes nothing, and a request that changes nothing records nothing.
 - **Balancing.** A cell is bled at 100 mA while it's at least 80% full, over half a percent fuller than the emptiest, and between 0 and 50 °C, unless the pack is discharging.
 - **Control.** The caller who starts the precharge controls the pack until the switches open. They open when its connection ends, which includes 60 real seconds of silence.
 
@@ -64,9 +88,13 @@ Every message is a u16 size and then that many bytes. Numbers are big-endian. Ea
 | Connect, which starts a precharge | 0x03 | |
 | Disconnect, which anyone may do | 0x04 | |
 | Request a current | 0x05 | i32 mA |
+| Reset a trip | 0x06 | |
+| Read the limits' causes, and the count | 0x07 | |
+| Read the record | 0x08 | u64 number of the first event that's wanted |
 | Advance time | 0x10 | u16 ticks |
 | Set a cell's condition | 0x11 | u8 index from 0, u16 resistance in mΩ, i8 ambient °C, u16 leak in mA |
 | Set the leak of the inverter's capacitor | 0x12 | u16 mA |
+| Set the grace and the margin | 0x13 | u16 grace in ticks, u16 margin in mA |
 
 A refusal is one byte, and changes nothing:
 
@@ -77,6 +105,7 @@ A refusal is one byte, and changes nothing:
 | 3 | Another caller controls the pack |
 | 4 | The main switch isn't closed |
 | 5 | There's no such cell, or the resistance is 0 |
+| 6 | The pack has tripped. A connect needs a reset first, and a reset needs 1,000 ticks to have passed |
 
 Any other reply is the status after the request:
 
@@ -84,7 +113,7 @@ Any other reply is the status after the request:
 |-|-|-|
 | 0 | u8 | 0, for success |
 | 1 | u8 | Switches: 0 open, 1 precharging, 2 connected |
-| 2 | u8 | Fault: 0 none, 1 precharge timed out, 2 a cell couldn't supply the precharge, 3 temperature |
+| 2 | u8 | Fault: 0 none, 1 precharge timed out, 2 a cell couldn't supply the precharge, 3 temperature, 4 tripped while charging, 5 tripped while discharging |
 | 3 | u64 | Ticks since the start |
 | 11, 15 | u32 | The voltage on the pack's side, and on the inverter's, in µV |
 | 19, 23 | i32 | The current that's flowing, and the one that was requested, in mA |
@@ -102,6 +131,41 @@ For 0x02, a u8 count follows, and then 47 bytes for each cell:
 | 13 | u16 | Resistance in mΩ |
 | 15, 23, 31, 39 | u64 | Its charge, its initial charge, all that was bled, and all that leaked, in µC |
 
+For 0x07, these follow the status:
+
+| Offset | Type | Field |
+|-|-|-|
+| 51, 52 | u8 | The charge limit's cell, and its reason |
+| 53, 54 | u8 | The discharge limit's cell, and its reason |
+| 55, 57, 59 | u16 | The count, the grace and the margin |
+
+The cell is the lowest-numbered whose own limit is the pack's. The reason is the first of these that equals that limit: 1 its full rating, 2 its rating reduced by temperature, 3 what its voltage or charge allows. Both are 0 unless the pack is connected.
+
+For 0x08, a u8 count follows the status, and then the oldest kept events with at least that number, in order, and 100 at most. Each has 28 bytes:
+
+| Offset | Type | Field |
+|-|-|-|
+| 0 | u64 | Its number |
+| 8 | u64 | Ticks, as the status shows them after that tick or request |
+| 16 | u8 | Its kind |
+| 17 | u8 | The fault for kind 5, and otherwise 0 |
+| 18 | i32 | The requested current in mA |
+| 22 | u32 | The limit that it exceeded, in mA |
+| 26, 27 | u8 | That limit's cell, and its reason |
+
+For kind 7 and a trip, the last four fields are as that tick began. Otherwise they're 0. Within a tick, kind 7 or 8 comes before kind 5.
+
+| Kind | Meaning |
+|-|-|
+| 1 | A precharge began |
+| 2 | The main switch closed |
+| 3 | A disconnect opened the switches |
+| 4 | The controller's leaving opened them |
+| 5 | A fault opened them |
+| 6 | A trip was reset |
+| 7 | A tick offended, and the one before didn't |
+| 8 | A connected tick didn't offend, and the one before did |
+
 ## What's proved
 These hold for any cells, requests and injected failures.
 
@@ -109,7 +173,7 @@ These hold for any cells, requests and injected failures.
 - The main switch closes only from a precharge, with no current flowing, and with the capacitor within 20 mV per cell of the string's resting voltage. It closes at the first tick that ends so, unless a cell is too hot or cold. Otherwise the precharge gives up, within 5 s, and says why.
 - Those are the voltages that a caller is shown. Until the switch closes, the inverter's side is the capacitor, and the pack's side is the resting voltage less the cells' sag under the precharge. A poll sees only the ends of ticks, so the last one before the switch closes may show a wider gap, which the last tick then closes.
 - A precharge takes just what Ohm's law lets through the resistor and the cells, rounded up to a milliamp, or nothing if a cell can't supply that. It's never over 84 mA times the number of cells, even into a short.
-- Until the switch closes, the capacitor holds what the cells gave it, less its leak and drain. No request moves it. When the main switch opens, for a request or a fault, it's left at the pack's voltage.
+- Until the switch closes, the capacitor holds what the cells gave it, less its leak and drain. No request moves it. When the main switch opens, for a request or a fault, it's left at the pack's voltage under the load that it had.
 
 **Limits**
 - While connected, each limit is the lowest of the cells' own. A cell's own is the largest current that keeps it within its rating, its voltage bound, and full and empty, or 0 if none does. Both limits are 0 while the main switch is open, and one full cell makes the charge limit 0.
@@ -117,25 +181,36 @@ These hold for any cells, requests and injected failures.
 - While connected, the current is the requested one held to those limits. While the switches are open, it's 0.
 - No cell goes over 4.2 V. The inverter pulls none under 3 V, and a precharge none under 2.5 V. None is charged at or beyond 0 or 50 °C. If one is at or beyond −20 or 60 °C, the string carries nothing, and a tick that ends so opens the switches.
 
+**The trip**
+- A tick trips the pack exactly when it brings the count to a grace above 0, with the fault for its request's direction, whatever the temperature. A tick whose request is within the limits never does.
+- The count moves as described above. Only a tick, setting the grace and margin, or opening the switches changes it, and only 0x13 changes those two.
+- After a trip, the switches stay open, the fault stays on show and no charge passes through them, whatever is asked and however long it lasts, until a reset. A reset clears it exactly when 1,000 ticks have passed, and does nothing if there's no trip.
+- Each limit's cell and reason are the ones described above.
+
+**The record**
+- Each change of the switches, reset of a trip, and start or end of an offence adds one event, in order, with its true tick, kind, fault and cause. Nothing else adds one. That's proved of each command, each ending of a session and each tick, and an advance of any length only adds to the record.
+- No event ever changes or gets another number. A read gives exactly the first 100, or all, of the latest 1,000 that have at least the number asked for.
+
 **Charge**
 - For every cell, `charge = initial + charged − discharged − bled − leaked`, to the microcoulomb.
 - Only time moves charge. Each tick moves exactly 10 ms of the current that was on show, of 100 mA from each cell that was shown as bleeding, and of the leak that each cell was given, until it's empty.
 - A cell is bled exactly when it's at least 80% full, over half a percent fuller than another, and between 0 and 50 °C, and the pack isn't discharging.
 
 **Control**
-- A free pack goes to whoever asks for it, nobody else takes control until the switches have opened, and no two sessions get the same identity.
+- A free pack goes to whoever asks for it unless a trip is on show, nobody else takes control until the switches have opened, and no two sessions get the same identity.
 - Only the controller sets the requested current, and its request is always accepted while connected. That current is 0 each time the main switch closes.
 - Anyone's disconnect opens the switches, and so does ending the controller's session. Ending another session changes nothing, and nor does a refused command.
 
 **The wire**
-- A request that's accepted is read as the table lays it out. Each field of a status or a cell's reading is the pack's own number, at the offset given.
+- A request that's accepted is read as the table lays it out. Each field of a status, a cell's reading, a reply to 0x07 or an event is the pack's own number, at the offset given.
 - A cell's condition and the inverter's leak are set just as the request says, and no other command, tick or ending of a session changes them.
-- Parsing a request, applying a command, ending a session and writing those replies never overflow or panic. Nor does a tick, for the first thousand years of simulated time.
+- Parsing a request, applying a command, ending a session and writing those replies never overflow or panic. Nor does a tick, for the first thousand years of simulated time. The one exception is running out of event numbers, after 2⁶³ events.
 
 ## What's only tested
 The proofs stop at the functions that parse a request, change the pack and write a reply. These are only tested:
 - What joins those to the sockets: framing, giving each request to the right function with its own session's identity, that a closed, reset or silent connection ends its session, callers who act at once or in a crowd, and a shutdown.
 - That every well-formed request is accepted by the parser, the refusals' codes, and what a full server does.
+- That a new pack has a grace of 200, a margin of 1,000 and an empty record, and that one long advance leaves the same record as several short ones.
 - The pace of time, and that the options build the cells that they describe.
 - That a healthy precharge succeeds, in about 2.6 s, and that balancing does level the cells.
 - The numbers in the model: the voltage curve between its ends, the ratings' slopes, and the warming. The proofs take a cell's resting voltage and temperature as the model gives them.
