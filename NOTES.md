@@ -1,7 +1,7 @@
 # Notes
 
 ## Open questions
-None.
+- **What should 0x14 do when the cell holds more charge than the new capacity has room for?** The ticket takes any capacity from 1,000 to 100,000 mAh, and has the cell keep its charge. But that would leave such a cell more than full, and so over its ceiling, against rule 2. For now the request gets refusal 5 and changes nothing, so a tester has to discharge the cell first. Cell 3 of the default pack, for one, can't start under 11,518 mAh. The other choice is to drop the excess, and rule 4 would then need a place for it in the books.
 
 ## Rules that must always hold
 1. The main switch never closes before the voltages on its two sides are close.
@@ -14,14 +14,18 @@ None.
 8. The pack trips exactly when the count reaches a grace above 0, so firmware that stays within the limits never trips it.
 9. After a trip, nothing starts a precharge or lets current through the switches until a reset, at least 1,000 ticks later.
 10. Every change of the switches is recorded once, in order, with its true tick and cause, however time is advanced. A kept event never changes.
+11. A cell has the last capacity that was accepted for it, or else the one that it began with. Nothing but 0x14 or a restart changes it.
+12. From the reply to 0x14 on, every reading and limit goes by the new capacity.
 
 ## Other rules
 - A request for more than the limit is never refused, since the limits move between a poll and the next request. The current is held to the limit, and the pack trips if the caller keeps it up.
 - The cell nearest its ceiling is the one that would reach it at the lowest current. That's the fullest, unless another has enough extra resistance, in which case the limit is lower still.
 - A controller who closes its sending side hasn't gone until its requests have been answered, so a whole run can be piped in. A plain hang-up looks the same until a reply bounces. So a controller who hangs up during its own advance keeps the pack until that advance is over, and usually through one more if it had queued any.
 - A pack with an empty cell can't be charged once its switches are open and the capacitor has drained, since that cell can't supply the precharge.
-- The same options always give the same fresh pack. A restart also clears a trip, the record, the grace and the margin.
-- Two valid requests look like STUN, and get no reply as a connection's first: setting a cell to 8,466 mΩ and −92 °C, with a leak of 16,896 to 17,151 mA, and reading the record from a number of the form 0x??2112A442??????, which is over 9 × 10¹⁵. That's the price of keeping web pages from opening the switches.
+- The same options always give the same fresh pack. A restart also clears a trip, the record, the grace and the margin, and undoes any wear.
+- Two valid requests look like STUN, and get no reply as a connection's first: setting a cell to 8,466 mΩ and −92 °C, with a leak of 16,896 to 17,151 mA, and reading the record from a number of the form 0x??2112A442??????, which is over 9 × 10¹⁵. That's the price of keeping web pages from opening the switches. A capacity of 554,869,826 mAh looks like STUN too, so as a first request it gets no reply in place of refusal 5.
+- A cell's initial charge never changes, so a worn cell's may be more than it can now hold.
+- A larger capacity makes a cell emptier, and may leave it resting under its floor. The discharge limit is then 0.
 - Asking to connect again, as the controller, changes nothing. Nor does a disconnect while the switches are open, so a fault stays on show until the next connect, or for a trip until a reset. A reset leaves any other fault on show.
 - A tick counts as connected if the main switch is closed as it begins. So an offence that ends because the switches opened gets no event of kind 8.
 - Setting the grace and margin zeroes the count even if they're the same as before. It doesn't end an offence, so one that goes on gets no second event of kind 7.
