@@ -34,7 +34,9 @@ const bleed_margin = 5_000  // A cell has to be half a percent fuller than the e
 // leaking cell from dragging the rest down with it.
 const min_fullness_to_bleed = 800_000
 
-pub type CapacityMah = Int where 1_000 <= it <= 100_000
+const max_capacity_mah = 100_000
+
+pub type CapacityMah = Int where 1_000 <= it <= max_capacity_mah
 pub type Percent = Int where 0 <= it <= 100
 
 // How full a cell is, in millionths of its capacity.
@@ -60,13 +62,13 @@ pub type Cell {
   warming: Size = 0,  // Microdegrees above its surroundings, from its own heat.
 }
   where 0 <= charge <= capacity_mah * units.microcoulombs_per_mah
-    and 0 <= initial_charge <= capacity_mah * units.microcoulombs_per_mah
+    and 0 <= initial_charge <= max_capacity_mah * units.microcoulombs_per_mah
   claim @bled >= 0 and @leaked >= 0 and @warming <= max_warming
 
   // The books can't be made to balance by changing where they began.
-  claim every method {
-    @initial_charge == old @initial_charge and @capacity_mah == old @capacity_mah
-  }
+  claim every method { @initial_charge == old @initial_charge }
+
+  claim every method except [set_capacity] { @capacity_mah == old @capacity_mah }
 
 pub fn Cell.new(capacity_mah: CapacityMah, condition: Condition, percent: Percent) -> Cell {
   charge = capacity_mah * (units.microcoulombs_per_mah / 100) * percent
@@ -78,6 +80,20 @@ pub fn Cell.set_condition(edit self, condition: Condition) {
   claim identical(self, Cell { ..old self, condition })
 
   @condition = condition
+}
+
+// Whether the charge that the cell holds would fit in this capacity.
+pub fn Cell.fits_in(self, capacity_mah: CapacityMah) -> Bool {
+  @charge <= capacity_mah * units.microcoulombs_per_mah
+}
+
+pub fn Cell.set_capacity(edit self, capacity_mah: CapacityMah) {
+  require @fits_in(capacity_mah)
+
+  // The cell keeps its charge, so a smaller cell is a fuller one.
+  claim identical(self, Cell { ..old self, capacity_mah })
+
+  @capacity_mah = capacity_mah
 }
 
 // ## Readings
@@ -109,8 +125,7 @@ pub spec fn Cell.accounted_charge(self) -> Microcoulombs {
 }
 
 pub spec fn Cell.has_same_books_as(self, other: Cell) -> Bool {
-  @capacity_mah == other.capacity_mah
-    and @initial_charge == other.initial_charge
+  @initial_charge == other.initial_charge
     and @charge == other.charge
     and @bled == other.bled
     and @leaked == other.leaked

@@ -66,3 +66,22 @@ test "where two reasons give the same limit, the first is named" {
   one = Cell(20_000, Condition { ..healthy(resistance), ambient_celsius }, 90)
   expect one.charge_limit() == limit and one.reason_for_limit(:charging) == reason
 }
+
+test "a cell with a new capacity reads as one that was built with it, and the same charge" {
+  (capacity_mah, percent) = each((10_000, 100), (12_500, 80), (20_000, 50), (100_000, 10))
+  var one = healthy_cell(20_000, 5, 50)
+  one.set_capacity(capacity_mah)
+  expect one == healthy_cell(capacity_mah, 5, percent)
+}
+
+test "a capacity has to fit the charge that a cell holds now, and not what it began with" {
+  var one = healthy_cell(2_000, 5, 50)
+  expect one.fits_in(1_000)
+  one.tick(1, is_bleeding: false)
+  expect not one.fits_in(1_000) and one.fits_in(1_001)
+
+  var drained = healthy_cell(1_001, 5, 100)
+  for _ in 0..180 { drained.tick(-2_000, is_bleeding: false) }
+  drained.set_capacity(1_000)
+  expect drained.fullness() == 1_000_000 and drained.initial_charge > drained.capacity()
+}

@@ -1,6 +1,6 @@
 // A string of cells in series, the switches that join it to the inverter, and the inverter's
 // capacitor. Time passes only in `tick`.
-import ./cell { Cell, Condition, Direction, Reason }
+import ./cell { CapacityMah, Cell, Condition, Direction, Reason }
 import ./record { Event, Kind, Record }
 import ./trip { Monitor, Tolerance }
 import ./units { Microcoulombs, Microvolts, Milliamps }
@@ -56,6 +56,9 @@ pub type Pack {
 
   // Only time moves charge, so no request can shift any between the columns of the books.
   claim every method except [tick] { @has_same_books_as(old self) }
+
+  // A cell's capacity lasts until it's set again.
+  claim every method except [set_capacity] { @has_same_capacities_as(old self) }
 
   // **Precharge.** The main switch closes only after a precharge, with its two sides within 20 mV
   // for each cell.
@@ -148,6 +151,11 @@ pub spec fn Pack.has_same_books_as(self, other: Pack) -> Bool {
     and @discharged == other.discharged
     and @cells.size == other.cells.size
     and every index, one in @cells { one.has_same_books_as(other.cells[index]) }
+}
+
+pub spec fn Pack.has_same_capacities_as(self, other: Pack) -> Bool {
+  @cells.size == other.cells.size
+    and every index, one in @cells { one.capacity_mah == other.cells[index].capacity_mah }
 }
 
 // Whether the switches have at most gone on by themselves: nothing has begun a precharge, and the
@@ -506,6 +514,12 @@ pub fn Pack.set_condition(edit self, index: Size, condition: Condition) {
   require index < @cells.size
 
   @cells[index].set_condition(condition)
+}
+
+pub fn Pack.set_capacity(edit self, index: Size, capacity_mah: CapacityMah) {
+  require index < @cells.size and @cells[index].fits_in(capacity_mah)
+
+  @cells[index].set_capacity(capacity_mah)
 }
 
 pub fn Pack.set_bus_leak(edit self, milliamps: u16) { @bus_leak_milliamps = milliamps }

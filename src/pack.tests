@@ -318,6 +318,40 @@ test "a cell that heats itself is derated, and doesn't trip the pack" {
   expect 35_000 < battery.discharge_limit() < 45_000
 }
 
+// ## Wear
+
+test "a cell that's worn down to its charge stops a charger at once, and is bled" {
+  var battery = connected_pack(List.filled(2, healthy_cell(20_000, 5, 50)))
+  battery.request_current(20_000)
+  battery.set_capacity(1, 10_000)
+  expect battery.current() < 10 and battery.bleeding() == [false, true]
+  for _ in 0..100 {
+    expect 4_199_900 <= battery.cells[1].voltage(battery.current()) <= 4_200_000
+    battery.tick()
+  }
+
+  battery.set_capacity(1, 20_000)
+  expect battery.current() == 20_000 and battery.bleeding() == [false, false]
+}
+
+test "a cell that grows until it rests under its floor stops a discharge at once" {
+  var battery = connected_pack([healthy_cell(20_000, 5, 50), healthy_cell(1_000, 5, 50)])
+  battery.request_current(-1_000)
+  battery.set_capacity(1, 100_000)
+  expect battery.cells[1].resting_voltage() < 3_000_000
+  expect battery.current() == 0 and battery.charge_limit() == 20_000
+}
+
+test "a precharge follows a voltage that moves just as the main switch was about to close" {
+  var battery = even_pack(16, 50)
+  battery.connect()
+  battery.run(2_560ms)  // It would close at the next tick.
+  battery.set_capacity(3, each(10_000, 100_000))
+  while battery.switches is :precharging(_) { battery.tick() }
+  expect battery.switches is :connected(_)
+  expect (battery.voltage() - battery.capacitor_voltage).abs() <= 16 * 20_000
+}
+
 // ## The trip
 
 // Its limits are 20 A and 40 A.

@@ -33,6 +33,9 @@ pub type State {
       and every at, one in @battery.cells { one.condition == (old @battery.cells)[at].condition }
   }
 
+  // Nor do they change a cell's capacity.
+  claim every method except [apply] { @battery.has_same_capacities_as(old @battery) }
+
   // Only a request changes the grace or the margin.
   claim every method except [apply] { @battery.monitor.tolerance == old @battery.monitor.tolerance }
 
