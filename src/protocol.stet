@@ -1,6 +1,6 @@
 // The bytes on the wire, which README.md lays out. Every number is big-endian.
 import cursor
-import ./cell { Cell, Condition, Reason }
+import ./cell { CapacityMah, Cell, Condition, Reason }
 import ./pack { Cause, Fault, Offence, Pack, Switches }
 import ./record { Event, Kind }
 import ./trip { Tolerance }
@@ -24,6 +24,7 @@ pub type Command =
   | set_condition(index: u8, condition: Condition)
   | set_bus_leak(milliamps: u16)
   | set_tolerance(Tolerance)
+  | set_capacity(index: u8, capacity_mah: CapacityMah)
 
 pub table Refusal | code: u8 {
   malformed       | 1
@@ -60,6 +61,7 @@ fn read_request(edit fields: cursor.Cursor) -> Request {
     0x11 => :change(:set_condition(fields.u8(), read_condition(edit fields)))
     0x12 => :change(:set_bus_leak(fields.be16()))
     0x13 => :change(:set_tolerance(Tolerance { grace: fields.be16(), margin: fields.be16() }))
+    0x14 => :change(:set_capacity(fields.u8(), read_capacity(edit fields)))
     else => fail Refusal.malformed
   }
 }
@@ -76,6 +78,12 @@ fn read_condition(edit fields: cursor.Cursor) -> Condition {
     ambient_celsius,
     leak_milliamps,
   }
+}
+
+fn read_capacity(edit fields: cursor.Cursor) -> CapacityMah {
+  capacity_mah = fields.be32()
+  if not fields.is_at_end() { fail Refusal.malformed }  // As above, the size comes first.
+  CapacityMah.of(capacity_mah) else fail Refusal.out_of_range
 }
 
 pub fn refusal_frame(refusal: Refusal) -> List<u8> { frame([refusal.code]) }
@@ -268,6 +276,8 @@ spec fn asks_for(body: [u8], request: Request) -> Bool {
       and body[0] == 0x13
       and body.be16(1) == tolerance.grace
       and body.be16(3) == tolerance.margin
+    :change(:set_capacity(index, capacity_mah)) =>
+      body.size == 6 and body[0] == 0x14 and body[1] == index and has_u32(body, 2, capacity_mah)
   }
 }
 

@@ -203,6 +203,13 @@ pub fn State.apply(edit self, caller: CallerId, command: Command) fails Refusal 
     }
     :set_bus_leak(milliamps) => @battery.set_bus_leak(milliamps)
     :set_tolerance(tolerance) => @battery.set_tolerance(tolerance)
+    :set_capacity(index, capacity_mah) => {
+      if index >= @battery.cells.size { fail Refusal.out_of_range }
+
+      // The cell keeps its charge, so too small a capacity would put it over its ceiling.
+      if not @battery.cells[index].fits_in(capacity_mah) { fail Refusal.out_of_range }
+      @battery.set_capacity(index, capacity_mah)
+    }
   }
 }
 
