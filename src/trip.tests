@@ -2,7 +2,7 @@
 // limits, the precharge and the temperature from what the pack shows, and works out the rest.
 import cursor
 import shared_state
-import ./cell { Condition }
+import ./cell { CapacityMah, Condition }
 import ./factory
 import ./protocol { Command }
 import ./state { CallerId, State }
@@ -21,6 +21,7 @@ type Step =
   | request(milliamps: i32, then_ticks: Ticks)
   | request_near_the_margin(is_charging: Bool, nudge: Nudge, then_ticks: Grace)
   | set_ambient(Ambient)
+  | set_capacity(CapacityMah)
   | wait_out_the_latch(Nudge)
 
 type Steps = List<Step> where it.size <= 30
@@ -93,6 +94,10 @@ fn Model.take_step(edit self, step: Step) {
       ambient_celsius,
       leak_milliamps: 0,
     }))
+    :set_capacity(capacity_mah) => {
+      has_room = before.cells[0].charge <= capacity_mah * 3_600_000
+      expect @send(:set_capacity(0, capacity_mah)) == has_room
+    }
     :wait_out_the_latch(nudge) => if @tripped_at is some(at) {
       @wait(at + 1_000 + nudge - @now())
       @take_step(:reset)

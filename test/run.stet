@@ -79,6 +79,37 @@ fn check_the_latest_trip(port: net.Port) {
   if u64_at(trip, 8) != 500 + 0xffff or trip[26] != 254 { panic("the trip's event is wrong") }
 }
 
+fn set_capacity(caller: net.Conn, index: Int, capacity_mah: Int) -> List<u8> {
+  send(caller, concat([[0x14, u8(index)], u32(capacity_mah).be_bytes()]))
+  receive_any(caller)
+}
+
+// Under a greedy charger, every cell is worn as far as its charge allows, and then made as large as
+// it can be. The longest advance follows each.
+fn check_the_extremes_of_wear(port: net.Port) {
+  inverter = net.connect("127.0.0.1", port)
+  _ = call(inverter, [0x03])
+  _ = call(inverter, [0x10, 0x01, 0xf4])
+  _ = call(inverter, [0x13, 0, 0, 0, 0])
+  _ = call(inverter, [0x05, 0x7f, 0xff, 0xff, 0xff])
+
+  before = call(inverter, [0x02])
+  for index in 0..cell_count {
+    least = u64_at(before, status_size + 1 + index * reading_size + 15).ceil_div(3_600_000)
+    if set_capacity(inverter, index, least - 1) != [5] { panic("a cell was overfilled") }
+    if set_capacity(inverter, index, least)[0] != 0 { panic("a cell wasn't worn") }
+  }
+
+  _ = call(inverter, [0x10, 0xff, 0xff])
+  check_cells(call(inverter, [0x02]))
+
+  for index in 0..cell_count { _ = set_capacity(inverter, index, 100_000) }
+  if set_capacity(inverter, cell_count, 100_000) != [5] { panic("a missing cell was set") }
+  if u32_at(call(inverter, [0x01]), 19) < 50_000 { panic("the current didn't follow") }
+  _ = call(inverter, [0x10, 0xff, 0xff])
+  check_cells(call(inverter, [0x02]))
+}
+
 // If an advance held up other callers, every poll would see a whole number of them.
 fn check_polls_during_long_advances(port: net.Port) {
   watcher = net.connect("127.0.0.1", port)
@@ -172,6 +203,7 @@ fn main() {
   with_server(1_000, [], check_many_polls_of_a_full_pack)
   with_server(0, [], check_polls_during_long_advances)
   with_server(0, [], check_the_latest_trip)
+  with_server(0, [], check_the_extremes_of_wear)
   file_limit = exec.ResourceLimit { resource: :files, soft: few_files, hard: few_files }
   with_server(0, [file_limit], check_a_full_server)
   little_memory = exec.EnvVar { name: "STET_MEMORY", value: "16M" }
