@@ -149,6 +149,29 @@ pub fn State.apply(edit self, caller: CallerId, command: Command) fails Refusal 
     @battery.bus_leak_milliamps == old @battery.bus_leak_milliamps
   }
 
+  // Anyone can set a cell's capacity at any time, if there's room for its charge. Each cell has the
+  // last one that was accepted for it.
+  claim if command is :set_capacity(index, capacity_mah) {
+    if index < @battery.cells.size and @battery.cells[index].charge <= capacity_mah * 3_600_000 {
+      succeeds and @battery.cells[index].capacity_mah == capacity_mah
+    } else {
+      fails Refusal.out_of_range
+    }
+  }
+
+  claim every at, one in @battery.cells {
+    one.capacity_mah == (old @battery.cells)[at].capacity_mah
+      or (command is :set_capacity(index, _) and index == at)
+  }
+
+  // Wear never leaves a cell more than full, or warmer or cooler than it was.
+  claim if command is :set_capacity(_, _) {
+    every at, one in @battery.cells {
+      one.charge <= one.capacity_mah * 3_600_000
+        and one.temperature() == (old @battery.cells)[at].temperature()
+    }
+  }
+
   // Anyone can set the grace and the margin, which zeroes the count. No other request touches them,
   // or lowers the count while the main switch stays closed.
   claim if command is :set_tolerance(tolerance) {
