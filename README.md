@@ -1,6 +1,6 @@
 # Battery Pack Manager
 
-A TCP server that simulates a battery pack of unequal cells, for inverter firmware to talk to. The pack precharges the inverter's capacitor before it closes its main switch, publishes current limits taken from its weakest cell, and bleeds its fullest cells. It trips on firmware that ignores the limits, and records why. A caller can also make a cell fail, to see what the firmware does.
+A TCP server that simulates a battery pack of unequal cells, for inverter firmware to talk to. The pack precharges the inverter's capacitor before it closes its main switch, publishes current limits taken from its weakest cell, and bleeds its fullest cells. It trips on firmware that ignores the limits, and records why. A caller can also make a cell fail or wear it down, to see what the firmware does.
 
     stet build
     tmp/main --listen 127.0.0.1:9000
@@ -14,7 +14,7 @@ A TCP server that simulates a battery pack of unequal cells, for inverter firmwa
 
 Nothing is saved and there's no sign-in, so listen only where every caller is trusted.
 
-This Python connects, asks for too much, and then makes a cell fail:
+This Python connects, asks for too much, and then wears one cell down and makes another fail:
 
 ```python
 import socket, struct, time
@@ -35,6 +35,7 @@ while call("connect", "B", 0x03)[1] != 2:
     time.sleep(0.5)
 call("draw 10 A", "Bi", 0x05, -10_000)
 call("draw 500 A", "Bi", 0x05, -500_000)
+call("cell 5 wears", "BBI", 0x14, 5, 14_000)
 call("cell 3 fails", "BBHbH", 0x11, 3, 400, 25, 0)
 call("disconnect", "B", 0x04)
 ```
@@ -76,6 +77,7 @@ Time moves in ticks of 10 ms. A positive current charges the cells. A cell rests
 - **The latch.** After a trip nobody controls the pack, and nobody can connect it. Only a reset clears the fault, once 1,000 ticks have passed, and it leaves the switches open. With no trip on show, a reset succeeds and changes nothing.
 - **The record.** The pack keeps its latest 1,000 events, numbered from 1 without gaps. Reading removes nothing, and a request that changes nothing records nothing.
 - **Balancing.** A cell is bled at 100 mA while it's at least 80% full, over half a percent fuller than the emptiest, and between 0 and 50 °C, unless the pack is discharging.
+- **Wear.** Anyone may set a cell's capacity, down or up, whatever the switches are doing. The cell keeps its charge, so a smaller cell is a fuller one, and its voltage, the limits, the current and the balancing follow at once. A capacity with no room for that charge is refused, so discharge a cell first to wear it further. The least that fits is its charge in µC over 3,600,000, rounded up.
 - **Control.** The caller who starts the precharge controls the pack until the switches open. They open when its connection ends, which includes 60 real seconds of silence.
 
 ## The protocol
@@ -95,6 +97,7 @@ Every message is a u16 size and then that many bytes. Numbers are big-endian. Ea
 | Set a cell's condition | 0x11 | u8 index from 0, u16 resistance in mΩ, i8 ambient °C, u16 leak in mA |
 | Set the leak of the inverter's capacitor | 0x12 | u16 mA |
 | Set the grace and the margin | 0x13 | u16 grace in ticks, u16 margin in mA |
+| Set a cell's capacity | 0x14 | u8 index from 0, u32 capacity in mAh, from 1,000 to 100,000 |
 
 A refusal is one byte, and changes nothing:
 
@@ -104,7 +107,7 @@ A refusal is one byte, and changes nothing:
 | 2 | The server is full, and the connection is closed |
 | 3 | Another caller controls the pack |
 | 4 | The main switch isn't closed |
-| 5 | There's no such cell, or the resistance is 0 |
+| 5 | There's no such cell, the resistance is 0, or the capacity is out of range or too small for the cell's charge |
 | 6 | The pack has tripped. A connect needs a reset first, and a reset needs 1,000 ticks to have passed |
 
 Any other reply is the status after the request:
@@ -196,6 +199,11 @@ These hold for any cells, requests and injected failures.
 - Only time moves charge. Each tick moves exactly 10 ms of the current that was on show, of 100 mA from each cell that was shown as bleeding, and of the leak that each cell was given, until it's empty.
 - A cell is bled exactly when it's at least 80% full, over half a percent fuller than another, and between 0 and 50 °C, and the pack isn't discharging.
 
+**Wear**
+- A capacity that the parser has passed is accepted, from anyone and at any time, exactly when the cell exists and its charge fits. No cell is ever more than full.
+- Each cell has the last capacity that was accepted for it, or else the one that it began with. No other command, tick or ending of a session changes it. The rules above all go by the capacity that a cell has now.
+- Setting it takes no time, moves no charge and records no event. It leaves the switches, the fault, the requested current and the count alone, and every cell's condition and temperature.
+
 **Control**
 - A free pack goes to whoever asks for it unless a trip is on show, nobody else takes control until the switches have opened, and no two sessions get the same identity.
 - Only the controller sets the requested current, and its request is always accepted while connected. That current is 0 each time the main switch closes.
@@ -209,7 +217,7 @@ These hold for any cells, requests and injected failures.
 ## What's only tested
 The proofs stop at the functions that parse a request, change the pack and write a reply. These are only tested:
 - What joins those to the sockets: framing, giving each request to the right function with its own session's identity, that a closed, reset or silent connection ends its session, callers who act at once or in a crowd, and a shutdown.
-- That every well-formed request is accepted by the parser, the refusals' codes, and what a full server does.
+- That every well-formed request is accepted by the parser if its values are in range, the refusals' codes, and what a full server does.
 - That a new pack has a grace of 200, a margin of 1,000 and an empty record, and that one long advance leaves the same record as several short ones.
 - The pace of time, and that the options build the cells that they describe.
 - That a healthy precharge succeeds, in about 2.6 s, and that balancing does level the cells.
