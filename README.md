@@ -170,10 +170,10 @@ For kind 7 and a trip, the last four fields are as that tick began. Otherwise th
 | 8 | A connected tick didn't offend, and the one before did |
 
 ## What's proved
-These hold for any cells, requests and injected failures.
+These hold for any cells, requests and injected failures. A *command* is any request but a read or an advance, and a *session* is the server's side of one caller's connection.
 
 **Precharge**
-- The main switch closes only from a precharge, with no current flowing, and with the capacitor within 20 mV per cell of the string's resting voltage. It closes at the first tick that ends so, unless a cell is too hot or cold. Otherwise the precharge gives up, within 5 s, and says why.
+- The main switch closes only from a precharge, with the capacitor within 20 mV per cell of the string's resting voltage, and the current is then 0. It closes at the first tick that ends with them that close, unless a cell is too hot or cold. A precharge that doesn't close it gives up within 5 s, and says why.
 - Those are the voltages that a caller is shown. Until the switch closes, the inverter's side is the capacitor, and the pack's side is the resting voltage less the cells' sag under the precharge. A poll sees only the ends of ticks, so the last one before the switch closes may show a wider gap, which the last tick then closes.
 - A precharge takes just what Ohm's law lets through the resistor and the cells, rounded up to a milliamp, or nothing if a cell can't supply that. It's never over 84 mA times the number of cells, even into a short.
 - Until the switch closes, the capacitor holds what the cells gave it, less its leak and drain. No request moves it. When the main switch opens, for a request or a fault, it's left at the pack's voltage under the load that it had.
@@ -182,7 +182,8 @@ These hold for any cells, requests and injected failures.
 - While connected, each limit is the lowest of the cells' own. A cell's own is the largest current that keeps it within its rating, its voltage bound, and full and empty, or 0 if none does. Both limits are 0 while the main switch is open, and one full cell makes the charge limit 0.
 - A rating is never above its full figure in the table, and reaches it at the temperatures given there.
 - While connected, the current is the requested one held to those limits. While the switches are open, it's 0.
-- No cell goes over 4.2 V. The inverter pulls none under 3 V, and a precharge none under 2.5 V. None is charged at or beyond 0 or 50 °C. If one is at or beyond −20 or 60 °C, the string carries nothing, and a tick that ends so opens the switches.
+- No cell goes over 4.2 V. The inverter pulls none under 3 V, and a precharge none under 2.5 V. A leak or a larger capacity can still leave one under 3 V.
+- No cell is charged at or beyond 0 or 50 °C. While one is at or beyond −20 or 60 °C, no current flows, and the switches open if it's still there as a tick ends.
 
 **The trip**
 - A tick trips the pack exactly when it brings the count to a grace above 0, with the fault for its request's direction, whatever the temperature. A tick whose request is within the limits never does.
@@ -200,9 +201,10 @@ These hold for any cells, requests and injected failures.
 - A cell is bled exactly when it's at least 80% full, over half a percent fuller than another, and between 0 and 50 °C, and the pack isn't discharging.
 
 **Wear**
-- A capacity that the parser has passed is accepted, from anyone and at any time, exactly when the cell exists and its charge fits. No cell is ever more than full.
-- Each cell has the last capacity that was accepted for it, or else the one that it began with. No other command, tick or ending of a session changes it. The rules above all go by the capacity that a cell has now.
-- Setting it takes no time, moves no charge and records no event. It leaves the switches, the fault, the requested current and the count alone, and every cell's condition and temperature.
+- A command to set a capacity that's in range succeeds exactly when the cell exists and its charge fits, from anyone and at any time. No cell is ever more than full.
+- Each cell has the last capacity that was accepted for it, or else the one that it began with. No other command, tick or ending of a session changes it.
+- A cell's ratings, and how full it is, go by the capacity that it has now. That its voltage follows is only tested.
+- Setting a capacity takes no time, moves no charge and records no event. It leaves the switches, the fault, the requested current and the count alone, and every cell's condition and temperature.
 
 **Control**
 - A free pack goes to whoever asks for it unless a trip is on show, nobody else takes control until the switches have opened, and no two sessions get the same identity.
@@ -216,11 +218,13 @@ These hold for any cells, requests and injected failures.
 
 ## What's only tested
 The proofs stop at the functions that parse a request, change the pack and write a reply. These are only tested:
-- What joins those to the sockets: framing, giving each request to the right function with its own session's identity, that a closed, reset or silent connection ends its session, callers who act at once or in a crowd, and a shutdown.
-- That every well-formed request is accepted by the parser if its values are in range, the refusals' codes, and what a full server does.
-- That a new pack has a grace of 200, a margin of 1,000 and an empty record, and that one long advance leaves the same record as several short ones.
+- What joins those to the sockets: framing, giving each request to the right function with its own session's identity, that a closed, reset or silent connection ends its session, callers who act at once or in a crowd, and a shutdown. A controller who hangs up during its own advance may keep its session, and its current, until that advance and the next are over.
+- That no valid request is taken for a malformed or out-of-range one.
+- The refusals' codes, and what a full server does.
+- That a new pack has a grace of 200, a margin of 1,000 and an empty record.
+- That an advance runs just the ticks that were asked for and does nothing else, so one long advance leaves the same record as several short ones.
 - The pace of time, and that the options build the cells that they describe.
 - That a healthy precharge succeeds, in about 2.6 s, and that balancing does level the cells.
-- The numbers in the model: the voltage curve between its ends, the ratings' slopes, and the warming. The proofs take a cell's resting voltage and temperature as the model gives them.
+- The numbers in the model: how a cell's resting voltage follows its charge and capacity, the ratings' slopes, and the warming. The proofs take a cell's resting voltage and temperature as the model gives them.
 
 Any other arithmetic is checked for overflow at run time.
