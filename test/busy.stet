@@ -2,7 +2,7 @@
 // this can show what happens partway through one.
 import net
 import tasks
-import ./client { call, send, u64_at, with_server }
+import ./client { call, event_size, send, status_size, u32_at, u64_at, with_server }
 
 const longest_advance: List<u8> = [0x10, 0xff, 0xff]
 const longest_ticks = 0xffff
@@ -43,23 +43,27 @@ fn take_control(port: net.Port) -> net.Conn {
   inverter
 }
 
+// Checks that the switches open within a batch of the reset, and returns the tick then on show.
+fn reset_controller(inverter: net.Conn, watcher: net.Conn) -> Int {
+  net.reset(inverter)
+  at_reset = u64_at(call(watcher, [0x01]), 3)
+  for _ in 0..10_000 {
+    status = call(watcher, [0x01])
+    if u64_at(status, 3) > at_reset + batch_ticks { panic("the pack ran on with no controller") }
+    if status[1] == 0 { return u64_at(status, 3) }
+    _ = tasks.sleep(1ms)
+  }
+
+  panic("the switches stayed closed")
+}
+
 // The controller sends `backlog` and reads none of the replies.
 fn check_a_reset(port: net.Port, backlog: [List<u8>]) {
   watcher = net.connect("127.0.0.1", port)
   inverter = take_control(port)
   for request in backlog { send(inverter, request) }
   _ = tasks.sleep(20ms)  // The server starts on it.
-
-  net.reset(inverter)
-  at_reset = u64_at(call(watcher, [0x01]), 3)
-  for _ in 0..10_000 {
-    status = call(watcher, [0x01])
-    if u64_at(status, 3) > at_reset + batch_ticks { panic("the pack ran on with no controller") }
-    if status[1] == 0 { return }
-    _ = tasks.sleep(1ms)
-  }
-
-  panic("the switches stayed closed")
+  _ = reset_controller(inverter, watcher)
 }
 
 // Whatever the controller's session is doing, a reset opens the switches within a batch of ticks.
@@ -70,6 +74,12 @@ fn check_resets(port: net.Port) {
   }
 }
 
+fn read_to_end(caller: net.Conn) -> List<u8> {
+  var replies = List<u8>()
+  while caller.next() is some(bytes) { replies.extend(bytes) }
+  replies
+}
+
 // A caller may pipe a whole run in and close its sending side. That isn't a hang-up.
 fn check_a_piped_run(port: net.Port) {
   inverter = take_control(port)
@@ -77,12 +87,60 @@ fn check_a_piped_run(port: net.Port) {
   for _ in 0..2 { send(inverter, longest_advance) }
   Net.shutdown(inverter)
 
-  var replies = List<u8>()
-  while inverter.next() is some(bytes) { replies.extend(bytes) }
+  replies = read_to_end(inverter)
   if replies.size != 2 * (2 + before.size) { panic("a piped run lost a reply") }
 
   drawn = u64_at(replies.last_items(before.size), 43) - u64_at(before, 43)
   if drawn != 2 * longest_ticks * 10_000 { panic("a piped run lost the pack") }
+}
+
+// Connects, draws 10 A through the longest advance, and closes its sending side.
+fn start_a_piped_run(port: net.Port) -> net.Conn {
+  run = net.connect("127.0.0.1", port)
+  run.add(concat([
+    [0, 1, 0x03],
+    [0, 3, 0x10, 0x01, 0x2c],
+    [0, 5, 0x05, 0xff, 0xff, 0xd8, 0xf0],
+    [0, 3, 0x10, 0xff, 0xff],
+  ]))
+  Net.shutdown(run)
+  run
+}
+
+// The ticks of the record's events of kind 4.
+fn read_leavings(caller: net.Conn) -> List<Int> {
+  body = call(caller, concat([[0x08], u64(0).be_bytes()]))
+  var ticks = List<Int>()
+  for event in body[status_size + 1..].chunks(event_size) {
+    if event[16] == 4 { ticks.push(u64_at(event, 8)) }
+  }
+
+  ticks
+}
+
+fn check_a_killed_run(port: net.Port) {
+  watcher = net.connect("127.0.0.1", port)
+  run = start_a_piped_run(port)
+  while u64_at(call(watcher, [0x01]), 3) <= 1_000 {}
+
+  opened_at = reset_controller(run, watcher)
+  _ = tasks.sleep(50ms)
+  if read_leavings(watcher) != [opened_at] { panic("a killed run's event is wrong") }
+  if u64_at(call(watcher, [0x03]), 3) != opened_at { panic("a killed run's advance went on") }
+}
+
+fn check_a_finished_run(port: net.Port) {
+  replies = read_to_end(start_a_piped_run(port))
+  if replies.size != 4 * (2 + status_size) { panic("a piped run lost a reply") }
+
+  last = replies.last_items(status_size)
+  if u64_at(last, 3) != 65_835 or last[1] != 2 or i32.wrap(u32_at(last, 19)) != -10_000 {
+    panic("a piped run was cut short")
+  }
+
+  if read_leavings(net.connect("127.0.0.1", port)) != [65_835] {
+    panic("a finished run's event is wrong")
+  }
 }
 
 // A newcomer waits for a batch or so of each advance, and not until they've all finished.
@@ -104,7 +162,9 @@ fn check_an_emergency_stop_in_a_crowd(port: net.Port) {
 
 fn main() {
   with_server(0, [], check_a_piped_run)
+  with_server(0, [], check_a_finished_run)
   with_server(0, [], check_resets)
+  with_server(0, [], check_a_killed_run)
   with_server(0, [], check_an_emergency_stop_in_a_crowd)
   check_a_shutdown_during_advances()
 }

@@ -6,6 +6,8 @@ import net
 import settings
 
 pub const cell_count = 255
+pub const status_size = 51
+pub const event_size = 28
 
 pub fn send(caller: net.Conn, request: [u8]) {
   caller.add(concat([u16(request.size).be_bytes(), request]))

@@ -3,11 +3,12 @@
 import exec
 import net
 import tasks
-import ./client { call, cell_count, receive, receive_any, send, u32_at, u64_at, with_server }
+import ./client {
+  call, cell_count, event_size, receive, receive_any, send, status_size, u32_at, u64_at,
+  with_server,
+}
 
-const status_size = 51
 const reading_size = 47
-const event_size = 28
 const few_files = 128
 
 fn check_cells(body: [u8]) {
