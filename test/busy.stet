@@ -57,12 +57,21 @@ fn reset_controller(inverter: net.Conn, watcher: net.Conn) -> Int {
   panic("the switches stayed closed")
 }
 
+// When a caller closes its sending side.
+type HalfClose = not_at_all | with_its_requests | while_being_served
+
 // The controller sends `backlog` and reads none of the replies.
-fn check_a_reset(port: net.Port, backlog: [List<u8>]) {
+fn check_a_reset(port: net.Port, backlog: [List<u8>], half_close: HalfClose) {
   watcher = net.connect("127.0.0.1", port)
   inverter = take_control(port)
   for request in backlog { send(inverter, request) }
+  if half_close is :with_its_requests { Net.shutdown(inverter) }
   _ = tasks.sleep(20ms)  // The server starts on it.
+  if half_close is :while_being_served {
+    Net.shutdown(inverter)
+    _ = tasks.sleep(20ms)
+  }
+
   _ = reset_controller(inverter, watcher)
 }
 
@@ -70,7 +79,11 @@ fn check_a_reset(port: net.Port, backlog: [List<u8>]) {
 fn check_resets(port: net.Port) {
   requests: List<List<u8>> = [[0x01], [0x02], [0x03], [0x10, 0x01, 0xf4], longest_advance]
   for request in requests {
-    for count in [1, 2, 1_000] { check_a_reset(port, List.filled(count, request)) }
+    for count in [1, 2, 1_000] {
+      for half_close in HalfClose.all {
+        check_a_reset(port, List.filled(count, request), half_close)
+      }
+    }
   }
 }
 
