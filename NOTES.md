@@ -16,11 +16,12 @@
 10. Every change of the switches is recorded once, in order, with its true tick and cause, however time is advanced. A kept event never changes.
 11. A cell has the last capacity that was accepted for it, or else the one that it began with. Nothing but 0x14 or a restart changes it.
 12. From the reply to 0x14 on, every reading and limit goes by the new capacity.
+13. A controller who's known to have gone loses the pack within 500 ticks, and a piped run that's still reading gets every reply.
 
 ## Other rules
 - A request for more than the limit is never refused, since the limits move between a poll and the next request. The current is held to the limit, and the pack trips if the caller keeps it up.
 - The cell nearest its ceiling is the one that would reach it at the lowest current. That's the fullest, unless another has enough extra resistance, in which case the limit is lower still.
-- A controller who closes its sending side hasn't gone until its requests have been answered, so a whole run can be piped in. A plain hang-up looks the same until a reply bounces. So a controller who hangs up during its own advance keeps the pack until that advance is over, and usually through one more if it had queued any.
+- A controller who closes its sending side hasn't gone until its requests have been answered, so a whole run can be piped in. A plain hang-up looks the same until a reply bounces, which resets the connection. So a controller who hangs up during its own advance keeps the pack until that advance is over.
 - A pack with an empty cell can't be charged once its switches are open and the capacitor has drained, since that cell can't supply the precharge.
 - The same options always give the same fresh pack. A restart also clears a trip, the record, the grace and the margin, and undoes any wear.
 - Two valid requests look like STUN, and get no reply as a connection's first: setting a cell to 8,466 mΩ and −92 °C, with a leak of 16,896 to 17,151 mA, and reading the record from a number of the form 0x??2112A442??????, which is over 9 × 10¹⁵. That's the price of keeping web pages from opening the switches. A capacity of 554,869,826 mAh looks like STUN too, so as a first request it gets no reply in place of refusal 5.
@@ -35,7 +36,7 @@
 - If the machine can't keep up with `--speed`, simulated time falls behind. No tick is skipped.
 - Other callers are served during an advance of more than 500 ticks, so they may see or change the pack partway through it. A request may wait for 500 ticks of each advance that's under way, even on a new connection.
 - A shutdown gives advances about 3 s to finish. One that needs longer gets no reply, and its connection is closed.
-- Requests that arrived before a hang-up may still be carried out. But a TCP reset abandons its caller's advance within 500 ticks, unless over 64 KB of requests are queued behind it.
+- Requests that arrived before a hang-up may still be carried out. But a TCP reset abandons its caller's advance within 500 ticks, whether or not the sending side was closed first. That isn't promised if over 64 KB of requests are queued behind the advance.
 - A full server may make room by dropping a caller whose first request hasn't arrived, with refusal 2. It never drops one who has been served.
 - When the main switch opens, for a request or a fault, the capacitor starts from the pack's voltage under the load that it had, and drains with a time constant of 5 s whenever no precharge is feeding it.
 - A precharge's current is rounded up to a whole milliamp.

@@ -218,7 +218,8 @@ These hold for any cells, requests and injected failures. A *command* is any req
 
 ## What's only tested
 The proofs stop at the functions that parse a request, change the pack and write a reply. These are only tested:
-- What joins those to the sockets: framing, giving each request to the right function with its own session's identity, that a closed, reset or silent connection ends its session, callers who act at once or in a crowd, and a shutdown. A controller who hangs up during its own advance may keep its session, and its current, until that advance and the next are over.
+- What joins those to the sockets: framing, giving each request to the right function with its own session's identity, that a closed, reset or silent connection ends its session, callers who act at once or in a crowd, and a shutdown.
+- That a TCP reset abandons its caller's advance within 500 ticks, even if its sending side was closed first, and that a piped run that's still reading gets every reply. The 500 ticks aren't promised with over 64 KB of requests queued. A plain hang-up looks like a piped run until a reply bounces, so a controller who hangs up during its own advance keeps its session, and its current, until that advance is over.
 - That no valid request is taken for a malformed or out-of-range one.
 - The refusals' codes, and what a full server does.
 - That a new pack has a grace of 200, a margin of 1,000 and an empty record.

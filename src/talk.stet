@@ -60,7 +60,7 @@ fn answer(edit connection: listener.Connection, caller: CallerId, request: Reque
       shared_state.read(Shared, shared => protocol.events_frame(shared.battery, from))
     :advance(ticks) => {
       connection.flush()  // Earlier replies needn't wait for it.
-      pacing.advance(ticks, () => check_not_reset(edit connection)) catch pacing.CutShort(_) {
+      pacing.advance(ticks, () => check_not_reset(connection)) catch pacing.CutShort(_) {
         fail listener.EndReason.draining
       }
 
@@ -75,8 +75,8 @@ fn answer(edit connection: listener.Connection, caller: CallerId, request: Reque
 
 // Fails if the connection has been reset, and doesn't wait. A plain close is let pass, since it
 // looks the same as a caller who has sent its last request and is still reading the replies.
-fn check_not_reset(edit connection: listener.Connection) {
-  _ = connection.wait_for(tasks.Notify.new(), 0s, () => false)
+fn check_not_reset(connection: listener.Connection) {
+  if Net.peek(connection.socket) is :broken { fail listener.EndReason.aborted }
 }
 
 fn read_status() -> List<u8> {

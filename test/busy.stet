@@ -43,18 +43,22 @@ fn take_control(port: net.Port) -> net.Conn {
   inverter
 }
 
-// Checks that the switches open within a batch of the reset, and returns the tick then on show.
-fn reset_controller(inverter: net.Conn, watcher: net.Conn) -> Int {
-  net.reset(inverter)
-  at_reset = u64_at(call(watcher, [0x01]), 3)
+// Returns the tick that's on show once the switches have opened.
+fn wait_until_open(watcher: net.Conn, latest_tick: Int) -> Int {
   for _ in 0..10_000 {
     status = call(watcher, [0x01])
-    if u64_at(status, 3) > at_reset + batch_ticks { panic("the pack ran on with no controller") }
+    if u64_at(status, 3) > latest_tick { panic("the pack ran on with no controller") }
     if status[1] == 0 { return u64_at(status, 3) }
     _ = tasks.sleep(1ms)
   }
 
   panic("the switches stayed closed")
+}
+
+// Checks that the switches open within a batch of the reset, and returns the tick then on show.
+fn reset_controller(inverter: net.Conn, watcher: net.Conn) -> Int {
+  net.reset(inverter)
+  wait_until_open(watcher, u64_at(call(watcher, [0x01]), 3) + batch_ticks)
 }
 
 // When a caller closes its sending side.
@@ -156,6 +160,19 @@ fn check_a_finished_run(port: net.Port) {
   }
 }
 
+// A plain hang-up can't be seen until the first advance's reply bounces, which is a reset.
+fn check_a_hang_up(port: net.Port) {
+  watcher = net.connect("127.0.0.1", port)
+  inverter = take_control(port)
+  bounces_at = u64_at(call(watcher, [0x01]), 3) + longest_ticks
+  for _ in 0..3 { send(inverter, longest_advance) }
+  Net.close(inverter)
+
+  if wait_until_open(watcher, bounces_at + batch_ticks) < bounces_at {
+    panic("a hang-up was taken for a reset")
+  }
+}
+
 // A newcomer waits for a batch or so of each advance, and not until they've all finished.
 fn check_an_emergency_stop_in_a_crowd(port: net.Port) {
   inverter = take_control(port)
@@ -178,6 +195,7 @@ fn main() {
   with_server(0, [], check_a_finished_run)
   with_server(0, [], check_resets)
   with_server(0, [], check_a_killed_run)
+  with_server(0, [], check_a_hang_up)
   with_server(0, [], check_an_emergency_stop_in_a_crowd)
   check_a_shutdown_during_advances()
 }
