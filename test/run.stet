@@ -169,6 +169,27 @@ fn check_a_full_server(port: net.Port) {
   panic("the server stayed full")
 }
 
+// The server has few files, and callers who stop partway through a first request use them up.
+fn check_a_server_full_of_stalled_callers(port: net.Port) {
+  inverter = net.connect("127.0.0.1", port)
+  _ = call(inverter, [0x03])
+  if call(inverter, [0x10, 0x01, 0x2c])[1] != 2 { panic("the pack didn't connect") }
+
+  var stalled = List<net.Conn>()
+  for _ in 0..few_files {
+    caller = net.connect("127.0.0.1", port)
+    _ = Net.write(caller, [0, 5, 0x05])  // The last ones find it full, and may be reset.
+    stalled.push(caller)
+  }
+
+  _ = tasks.sleep(6s)
+  if call(net.connect("127.0.0.1", port), [0x04])[1] != 0 { panic("the switches stayed closed") }
+
+  events = call(inverter, concat([[0x08], u64(0).be_bytes()]))
+  if events.last_items(event_size)[16] != 3 { panic("the disconnect wasn't recorded") }
+  stalled.clear()
+}
+
 // The server has little memory. Everyone whom it takes then polls without reading, which makes a
 // session hold as many replies as it ever does. A full record still has to take the controller's
 // leaving.
@@ -207,6 +228,7 @@ fn main() {
   with_server(0, [], check_the_extremes_of_wear)
   file_limit = exec.ResourceLimit { resource: :files, soft: few_files, hard: few_files }
   with_server(0, [file_limit], check_a_full_server)
+  with_server(0, [file_limit], check_a_server_full_of_stalled_callers)
   little_memory = exec.EnvVar { name: "STET_MEMORY", value: "16M" }
   with_server(0, [], check_callers_who_fall_behind, variables: [little_memory])
 }
