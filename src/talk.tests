@@ -56,3 +56,29 @@ test "a full server drops a caller who has sent nothing, and says why" with scen
     expect goodbye.bytes() == server_full_frame and goodbye.is_closed()
   })
 }
+
+const longest_frame: List<u8> = [0, 9, 0x08, 0, 0, 0, 0, 0, 0, 0, 0]
+
+test "a first request that stalls at any byte gives way after 5 s, and not before" with scenarios {
+  start = longest_frame[..each(0..longest_frame.size)]
+  piece_size = each(1, longest_frame.size)
+  scenarios.run(serve_one_caller, () => {
+    _ = write_bytes("stalled", [], 10ms)
+    for piece in start.chunks(piece_size) { _ = write_bytes("stalled", piece, 10ms) }
+
+    wait(4_500ms)
+    expect send_as_newcomer(read_status_frame) == server_full_frame
+    wait(1s)
+    expect send_as_newcomer(read_status_frame).get(2) == 0
+    goodbye = write_bytes("stalled", [], 1s)
+    expect goodbye.bytes() == server_full_frame and goodbye.is_closed()
+  })
+}
+
+test "a first request that stalls at any byte is answered if nobody needs the room" with scenarios {
+  at = each(0..longest_frame.size)
+  scenarios.run(serve_one_caller, () => {
+    expect write_bytes("stalled", longest_frame[..at], 55s).bytes().is_empty()
+    expect write_bytes("stalled", longest_frame[at..], 1s).bytes().get(2) == 0
+  })
+}
