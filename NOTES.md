@@ -37,6 +37,6 @@
 - Other callers are served during an advance of more than 500 ticks, so they may see or change the pack partway through it. A request may wait for 500 ticks of each advance that's under way, even on a new connection.
 - A shutdown gives advances about 3 s to finish. One that needs longer gets no reply, and its connection is closed.
 - Requests that arrived before a hang-up may still be carried out. But a TCP reset abandons its caller's advance within 500 ticks, whether or not the sending side was closed first. That isn't promised if over 64 KB of requests are queued behind the advance.
-- A full server may make room by dropping a caller whose first request hasn't arrived, with refusal 2. It never drops one who has been served.
+- A first request has 5 s in all before it may have to give way, however its bytes trickle in. In a flood, a caller who has sent under two bytes may be dropped sooner.
 - When the main switch opens, for a request or a fault, the capacitor starts from the pack's voltage under the load that it had, and drains with a time constant of 5 s whenever no precharge is feeding it.
 - A precharge's current is rounded up to a whole milliamp.

@@ -110,6 +110,8 @@ A refusal is one byte, and changes nothing:
 | 5 | There's no such cell, the resistance is 0, or the capacity is out of range or too small for the cell's charge |
 | 6 | The pack has tripped. A connect needs a reset first, and a reset needs 1,000 ticks to have passed |
 
+When the server is full, a caller whose first request has stalled for over 5 s gives way to a newcomer, and gets refusal 2. A caller who has been served is never dropped for room, so a server that's full of those refuses a newcomer, even one who has come to disconnect.
+
 Any other reply is the status after the request:
 
 | Offset | Type | Field |

@@ -12,6 +12,7 @@ pub const options: listener.Options = listener.Options {
   files_per_connection: 0,
   memory_per_connection: 256 << 10,  // A session may hold 64 KB each of requests and replies.
   queues_new_callers: false,         // A newcomer may have come to open the switches.
+  evict_when_full: :any_idle,        // This only lasts until a caller's first request has arrived.
   limits: tasks.Limits { cpu: :per_slice(10s), memory: 1 << 20 },
 }
 
