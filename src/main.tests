@@ -15,7 +15,7 @@ fn with_server(options: [Str], scenario: fn()) {
 
 // Sends one request on the named connection, and returns the body of the reply.
 fn call(connection: Str, request: [u8]) -> List<u8> {
-  reply = write_bytes(connection, concat([u16(request.size).be_bytes(), request]), 1s).bytes()
+  reply = write_bytes(connection, framed(request), 1s).bytes()
   expect reply.be16(0) == u16(reply.size - 2)
   copy reply[2..]
 }
@@ -906,5 +906,56 @@ test "the capacity that looks like STUN is refused, unless it opens a connection
     expect reply.bytes().is_empty() and reply.is_closed()
     _ = read_status("a")
     expect call("a", lookalike) == [5]
+  })
+}
+
+// ## Other protocols
+
+const stun_cookie: List<u8> = [0x21, 0x12, 0xa4, 0x42]
+
+fn framed(request: [u8]) -> List<u8> { concat([u16(request.size).be_bytes(), request]) }
+
+// Sends the requests in one write, and returns the bodies of the replies.
+fn call_together(connection: Str, requests: [List<u8>]) -> List<List<u8>> {
+  frames = requests.flat_map(it => framed(it))
+  replies = write_bytes(connection, frames, 1s).bytes()
+  var fields = cursor.new(replies), bodies = List<List<u8>>()
+  while not fields.is_at_end() { bodies.push(fields.bytes(fields.be16())) }
+  bodies
+}
+
+test "a grace and a margin that spell STUN's cookie are set like any others" with scenarios {
+  request = concat([[0x13], stun_cookie])
+  with_server([], () => {
+    replies = if each(false, true) {
+      call_together("a", [[0x03], request])
+    } else {
+      [call("a", [0x03]), call("a", request)]
+    }
+
+    expect replies == List.filled(2, call("a", [0x01]))
+    expect read_status("a").switches is :precharging
+    expect read_causes("a") is Causes { grace: 8_466, margin: 42_050, .. }
+    expect read_kinds("a") == [1]
+  })
+}
+
+test "a current or an event's number that spells it leaves the controller its pack" with scenarios {
+  with_server([], () => {
+    before = connect("a")
+    if each(false, true) {
+      expect call("a", current_request(554_869_826)) == [4]
+    } else {
+      expect read_events("a", 0x2112_a442_0000_0000).is_empty()
+    }
+
+    expect before.switches is :precharging and read_status("a") == before
+  })
+}
+
+test "a first request may have the cookie where framed STUN does" with scenarios {
+  with_server([], () => {
+    expect read_events("a", 142_046_675_456).is_empty()
+    expect read_events("b", 142_046_675_711).is_empty()
   })
 }
