@@ -959,3 +959,103 @@ test "a first request may have the cookie where framed STUN does" with scenarios
     expect read_events("b", 142_046_675_711).is_empty()
   })
 }
+
+// A well-formed request of each kind.
+const sample_requests: List<List<u8>> = [
+  [0x01],
+  [0x02],
+  [0x03],
+  [0x04],
+  [0x05, 0, 0, 0, 1],
+  [0x06],
+  [0x07],
+  [0x08, 0, 0, 0, 0, 0, 0, 0, 1],
+  [0x10, 0, 1],
+  [0x11, 0, 0, 5, 25, 0, 0],
+  [0x12, 0, 1],
+  [0x13, 0, 1, 0, 1],
+  [0x14, 0, 0, 1, 0, 0],
+]
+
+// Every kind of request that has room for `mark` among its numbers, with it at every offset.
+fn requests_with(mark: [u8]) -> List<List<u8>> {
+  var marked = List<List<u8>>()
+  for request in sample_requests {
+    for at in 1..=request.size - mark.size {
+      marked.push(concat([request[..at], mark, request[at + mark.size..]]))
+    }
+  }
+
+  marked
+}
+
+test "valid requests are answered whatever they spell, but for a cookie in bytes 5 to 8"
+    with scenarios {
+  marks: List<List<u8>> = [stun_cookie, [0x16, 0x03, 0x01], concat([" /"]), concat([" HTTP/1\n"])]
+  mark = marks[each(0..marks.size)]
+  is_together = each(false, true)
+
+  // These put the marked request at every offset where one can begin, up to the tenth byte.
+  leads: List<List<List<u8>>> = [[], [[0x01], [0x01]], [[0x01], [0x01], [0x01]]]
+  with_server(["--cells", "1"], () => {
+    for lead in leads + sample_requests.map(it => List.filled(1, it)) {
+      for request in requests_with(mark) {
+        requests = lead + [request, [0x01]]
+        if requests.flat_map(it => framed(it))[4..].starts_with(stun_cookie) { continue }
+
+        replies = if is_together {
+          call_together("a", requests)
+        } else {
+          requests.map(it => call("a", it))
+        }
+
+        expect replies.size == requests.size and replies[replies.size - 1][0] == 0
+        close("a")
+      }
+    }
+  })
+}
+
+// Each stray is sent in the given pieces, on a new connection.
+fn expect_strays_ignored(strays: [List<List<u8>>]) {
+  with_connected_pack(() => {
+    reads: List<List<u8>> = [[0x02], [0x07], [0x08, 0, 0, 0, 0, 0, 0, 0, 0]]
+    before = call_together("a", reads)
+    for pieces in strays {
+      for index, piece in pieces {
+        reply = write_bytes("page", piece, 1s)
+        expect reply.bytes().is_empty() and reply.is_closed() == (index == pieces.size - 1)
+      }
+
+      close("page")
+      expect call_together("a", reads) == before
+    }
+  })
+}
+
+fn stun_header(start: [u8]) -> List<u8> { concat([start, stun_cookie, List.filled(12, u8(0))]) }
+
+test "real HTTP, TLS and STUN get no reply, and change nothing" with scenarios {
+  client_hello: List<u8> = [0x16, 0x03, 0x01, 0x02, 0, 0x01, 0, 0x01, 0xfc, 0x03, 0x03]
+  expect_strays_ignored([
+    [stun_header([0, 1, 0x04, 0])],
+    [stun_header([0, 1, 0, 0])],
+    [stun_header([1, 1, 0, 0])],
+    [stun_header([0, 20, 0, 1, 0, 0])],  // Over TCP, it may have its size in front.
+    [client_hello + List.filled(506, u8(0))],
+    [concat(["GET / HTTP/1.1\r\nHost: pack\r\n\r\n"])],
+    [concat(["POST /stop HTTP/1.0\r\nContent-Length: 3\r\n\r\n", framed([0x04])])],
+    [concat(["CONNECT pack:443 HTTP/1.1\r\n\r\n"])],
+    [concat(["PRI * HTTP/2.0\r\n\r\nSM\r\n\r\n"])],
+  ])
+}
+
+test "STUN isn't taken for any request, however the bytes of that frame are split" with scenarios {
+  var strays = List<List<List<u8>>>()
+  for request in sample_requests {
+    header = stun_header([0, u8(request.size), request[0], 0])
+    for at in 0..min(2 + request.size, 8) { strays.push([header[..at], header[at..]]) }
+  }
+
+  expect_strays_ignored(strays)
+}
