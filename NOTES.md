@@ -1,6 +1,7 @@
 # Notes
 
 ## Open questions
+- **Does rule 15 have to cover STUN that's split within its first eight bytes?** A header that begins `00 01 04` and pauses there is, byte for byte, a newcomer's disconnect, which rule 14 says to answer. For now a whole request is carried out without waiting to see whether the cookie follows. The other choice is to hold back every short first request for a while, an emergency stop included, and a longer pause would still get through.
 - **What should 0x14 do when the cell holds more charge than the new capacity has room for?** The ticket takes any capacity from 1,000 to 100,000 mAh, and has the cell keep its charge. But that would leave such a cell more than full, and so over its ceiling, against rule 2. For now the request gets refusal 5 and changes nothing, so a tester has to discharge the cell first. Cell 3 of the default pack, for one, can't start under 11,518 mAh. The other choice is to drop the excess, and rule 4 would then need a place for it in the books.
 
 ## Rules that must always hold
@@ -17,6 +18,8 @@
 11. A cell has the last capacity that was accepted for it, or else the one that it began with. Nothing but 0x14 or a restart changes it.
 12. From the reply to 0x14 on, every reading and limit goes by the new capacity.
 13. A controller who's known to have gone loses the pack within 500 ticks, and a piped run that's still reading gets every reply.
+14. The numbers in a valid request never cost a caller its reply or its connection, unless the connection's fifth to eighth bytes are `21 12 a4 42`.
+15. Stray HTTP, TLS or STUN never changes the pack.
 
 ## Other rules
 - A request for more than the limit is never refused, since the limits move between a poll and the next request. The current is held to the limit, and the pack trips if the caller keeps it up.
@@ -24,7 +27,7 @@
 - A controller who closes its sending side hasn't gone until its requests have been answered, so a whole run can be piped in. A plain hang-up looks the same until a reply bounces, which resets the connection. So a controller who hangs up during its own advance keeps the pack until that advance is over.
 - A pack with an empty cell can't be charged once its switches are open and the capacitor has drained, since that cell can't supply the precharge.
 - The same options always give the same fresh pack. A restart also clears a trip, the record, the grace and the margin, and undoes any wear.
-- Two valid requests look like STUN, and get no reply as a connection's first: setting a cell to 8,466 mΩ and −92 °C, with a leak of 16,896 to 17,151 mA, and reading the record from a number of the form 0x??2112A442??????, which is over 9 × 10¹⁵. That's the price of keeping web pages from opening the switches. A capacity of 554,869,826 mAh looks like STUN too, so as a first request it gets no reply in place of refusal 5.
+- HTTP or TLS whose first piece is too short to recognize gets refusal 1, as any other malformed frame does.
 - A cell's initial charge never changes, so a worn cell's may be more than it can now hold.
 - A larger capacity makes a cell emptier, and may leave it resting under its floor. The discharge limit is then 0.
 - Asking to connect again, as the controller, changes nothing. Nor does a disconnect while the switches are open, so a fault stays on show until the next connect, or for a trip until a reset. A reset leaves any other fault on show.

@@ -81,7 +81,9 @@ Time moves in ticks of 10 ms. A positive current charges the cells. A cell rests
 - **Control.** The caller who starts the precharge controls the pack until the switches open. They open when its connection ends, which includes 60 real seconds of silence.
 
 ## The protocol
-Every message is a u16 size and then that many bytes. Numbers are big-endian. Each request gets one reply, in order. A connection that begins as HTTP, TLS or STUN does is closed with no reply.
+Every message is a u16 size and then that many bytes. Numbers are big-endian. Each request gets one reply, in order.
+
+A connection that begins as HTTP, TLS or STUN does is closed with no reply, and changes nothing. That's judged once, by the bytes that have arrived with its first frame. A valid request is answered whatever its numbers, with one exception: a connection whose fifth to eighth bytes are `21 12 a4 42`, as STUN's are, may be closed with no reply.
 
 | Request | Opcode | Then |
 |-|-|-|
@@ -215,6 +217,7 @@ These hold for any cells, requests and injected failures. A *command* is any req
 
 **The wire**
 - A request that's accepted is read as the table lays it out. Each field of a status, a cell's reading, a reply to 0x07 or an event is the pack's own number, at the offset given.
+- An opening whose first frame has a size of 16 or less, as every request's does, is taken for HTTP, TLS or STUN exactly when its fifth to eighth bytes are `21 12 a4 42`.
 - A cell's condition and the inverter's leak are set just as the request says, and no other command, tick or ending of a session changes them.
 - Parsing a request, applying a command, ending a session and writing those replies never overflow or panic. Nor does a tick, for the first thousand years of simulated time. The one exception is running out of event numbers, after 2⁶³ events.
 
@@ -222,6 +225,7 @@ These hold for any cells, requests and injected failures. A *command* is any req
 The proofs stop at the functions that parse a request, change the pack and write a reply. These are only tested:
 - What joins those to the sockets: framing, giving each request to the right function with its own session's identity, that a closed, reset or silent connection ends its session, callers who act at once or in a crowd, and a shutdown.
 - That a TCP reset abandons its caller's advance within 500 ticks, even if its sending side was closed first, and that a piped run that's still reading gets every reply. The 500 ticks aren't promised with over 64 KB of requests queued. A plain hang-up looks like a piped run until a reply bounces, so a controller who hangs up during its own advance keeps its session, and its current, until that advance is over.
+- That real HTTP, TLS and STUN are recognized, and that a connection's opening, and nothing later, is judged before any request is carried out.
 - That no valid request is taken for a malformed or out-of-range one.
 - The refusals' codes, and what a full server does.
 - That a new pack has a grace of 200, a margin of 1,000 and an empty record.

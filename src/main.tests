@@ -420,6 +420,8 @@ test "a malformed frame closes the connection" with scenarios {
     [0, 2, 0x10, 0],
     [0, 17],
     [0xff, 0xff],
+    [0x16, 0x03, 0x01, 0, 1, 0x02],
+    concat(["hello there\r\n"]),
   ]
   with_server([], () => {
     for index, frame in frames {
@@ -431,13 +433,11 @@ test "a malformed frame closes the connection" with scenarios {
 }
 
 test "a connection that begins as a browser's would is closed with no reply" with scenarios {
-  cookie: List<u8> = [0x21, 0x12, 0xa4, 0x42]
-
   // Read as frames, this STUN header would ask to disconnect.
-  stun = concat([[0, 1, 0x04, 0], cookie, List.filled(12, u8(0))])
+  stun = stun_header([0, 1, 0x04, 0])
 
-  // This is the one valid request that's taken for STUN.
-  lookalike = concat([[0x11, 0], cookie, [0]])
+  // This request is valid, but its frame's fifth to eighth bytes are the cookie.
+  lookalike = concat([[0x11, 0], stun_cookie, [0]])
   opening = each(concat(["GET / HTTP/1.1\r\n\r\n"]), stun, concat([[0, 7], lookalike]))
   with_server([], () => {
     before = connect("a")
@@ -1045,6 +1045,7 @@ test "real HTTP, TLS and STUN get no reply, and change nothing" with scenarios {
     [client_hello + List.filled(506, u8(0))],
     [concat(["GET / HTTP/1.1\r\nHost: pack\r\n\r\n"])],
     [concat(["POST /stop HTTP/1.0\r\nContent-Length: 3\r\n\r\n", framed([0x04])])],
+    [concat(["GET /", "a".repeat(9_000), " HTTP/1.1\r\n\r\n"])],
     [concat(["CONNECT pack:443 HTTP/1.1\r\n\r\n"])],
     [concat(["PRI * HTTP/2.0\r\n\r\nSM\r\n\r\n"])],
   ])

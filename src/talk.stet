@@ -6,6 +6,7 @@ import server/listener
 import ./pacing
 import ./protocol { Refusal, Request }
 import ./state { CallerId, Shared }
+import ./stray { is_stray }
 
 pub const options: listener.Options = listener.Options {
   shutdown_timeout: 4s,
@@ -13,22 +14,23 @@ pub const options: listener.Options = listener.Options {
   memory_per_connection: 256 << 10,  // A session may hold 64 KB each of requests and replies.
   queues_new_callers: false,         // A newcomer may have come to open the switches.
   evict_when_full: :any_idle,        // This only lasts until a caller's first request has arrived.
+  http: true,                        // The listener's test for strays would catch valid requests.
   limits: tasks.Limits { cpu: :per_slice(10s), memory: 1 << 20 },
 }
 
 // The cleanup runs however the connection ends.
-unique type Session { caller: CallerId } cleanup leave(caller)
+unique type Session { caller: CallerId, is_new: Bool = true } cleanup leave(caller)
 
 fn leave(caller: CallerId) {
   shared_state.change(Shared, (shared, _) => shared.leave(caller))
 }
 
 pub fn handle_connection(edit connection: listener.Connection) {
-  session = Session { caller: shared_state.change(Shared, (shared, _) => shared.join()) }
+  var session = Session { caller: shared_state.change(Shared, (shared, _) => shared.join()) }
   loop {
     connection.mark_idle()  // A shutdown doesn't wait for a connection that is between requests.
     reply = {
-      request = read_request(edit connection)
+      request = read_request(edit connection, edit session)
       answer(edit connection, session.caller, request)
     } catch Refusal(refusal) {
       connection.send(protocol.refusal_frame(refusal))
@@ -42,13 +44,21 @@ pub fn handle_connection(edit connection: listener.Connection) {
   }
 }
 
-fn read_request(edit connection: listener.Connection) -> Request {
+fn read_request(edit connection: listener.Connection, edit session: Session) -> Request {
   size = connection.read_exact(2).be16(0) else panic("two bytes were read")
-  if size > protocol.max_request_size { fail Refusal.malformed }
-  body = connection.read_exact(size)
+  is_oversized = size > protocol.max_request_size
+  body = if is_oversized { List<u8>() } else { connection.read_exact(size) }
 
-  // The caller's place is now its own, however slowly its later requests arrive.
-  connection.evict_when_full = :never
+  if session.is_new {
+    opening = concat([size.be_bytes(), body, connection.buffered()])
+    if is_stray(opening) { fail listener.EndReason.closed }
+
+    // The caller's place is now its own, however slowly its later requests arrive.
+    connection.evict_when_full = :never
+    session.is_new = false
+  }
+
+  if is_oversized { fail Refusal.malformed }
   protocol.parse_request(body)
 }
 
