@@ -2,7 +2,6 @@
 
 ## Open questions
 - **Does rule 15 have to cover STUN that's split within its first eight bytes?** A header that begins `00 01 04` and pauses there is, byte for byte, a newcomer's disconnect, which rule 14 says to answer. For now a whole request is carried out without waiting to see whether the cookie follows. The other choice is to hold back every short first request for a while, an emergency stop included, and a longer pause would still get through.
-- **What should 0x14 do when the cell holds more charge than the new capacity has room for?** The ticket takes any capacity from 1,000 to 100,000 mAh, and has the cell keep its charge. But that would leave such a cell more than full, and so over its ceiling, against rule 2. For now the request gets refusal 5 and changes nothing, so a tester has to discharge the cell first. Cell 3 of the default pack, for one, can't start under 11,518 mAh. The other choice is to drop the excess, and rule 4 would then need a place for it in the books.
 
 ## Rules that must always hold
 1. The main switch never closes before the voltages on its two sides are close.
