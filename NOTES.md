@@ -36,7 +36,7 @@
 - A leak drains a cell whatever the switches do, even under its floor. Neither a leak nor a bleed heats a cell or changes its voltage, except through the charge that's lost.
 - The inverter's leak acts only while the main switch is open. Once it's closed, the requested current is all that flows, and the capacitor follows the pack's voltage at no cost in charge.
 - If the machine can't keep up with `--speed`, simulated time falls behind. No tick is skipped.
-- Other callers are served during an advance of more than 500 ticks, so they may see or change the pack partway through it. A request may wait for 500 ticks of each advance that's under way, even on a new connection.
+- Other callers may see or change the pack partway through an advance. It gives them a turn at the end of a batch of 500 ticks, once it has run for a real millisecond. So a request may wait for that millisecond and 500 more ticks of each advance that's under way, even on a new connection. No fixed number of ticks bounds that: it has been 500 with 255 cells, and up to 1,500 with 16 and 12,500 with one, those two in about 2 ms or less. Behind other callers' advances, the server may take as long to learn that a controller has gone.
 - A shutdown gives advances about 3 s to finish. One that needs longer gets no reply, and its connection is closed.
 - Requests that arrived before a hang-up may still be carried out. But a TCP reset abandons its caller's advance within 500 ticks, whether or not the sending side was closed first. That isn't promised if over 64 KB of requests are queued behind the advance.
 - A first request has 5 s in all before it may have to give way, however its bytes trickle in. In a flood, a caller who has sent under two bytes may be dropped sooner.

@@ -78,12 +78,12 @@ Time moves in ticks of 10 ms. A positive current charges the cells. A cell rests
 - **The record.** The pack keeps its latest 1,000 events, numbered from 1 without gaps. Reading removes nothing, and a request that changes nothing records nothing.
 - **Balancing.** A cell is bled at 100 mA while it's at least 80% full, over half a percent fuller than the emptiest, and between 0 and 50 °C, unless the pack is discharging.
 - **Wear.** Anyone may set a cell's capacity, down or up, whatever the switches are doing. The cell keeps its charge, so a smaller cell is a fuller one, and its voltage, the limits, the current and the balancing follow at once. A capacity with no room for that charge is refused, so discharge a cell first to wear it further. The least that fits is its charge in µC over 3,600,000, rounded up.
-- **Control.** The caller who starts the precharge controls the pack until the switches open. They open when its connection ends, which includes 60 real seconds of silence.
+- **Control.** The caller who starts the precharge controls the pack until the switches open. They open when its connection ends, which includes 60 real seconds of silence. Taking waiting replies counts as a sign of life, so a slow reader may keep the pack for minutes after its last request. But the server can't see it read replies that TCP has already delivered, so to be sure of the pack, send a request more often than once a minute.
 
 ## The protocol
 Every message is a u16 size and then that many bytes. Numbers are big-endian. Each request gets one reply, in order.
 
-A connection that begins as HTTP, TLS or STUN does is closed with no reply, and changes nothing. That's judged once, by the bytes that have arrived with its first frame. A valid request is answered whatever its numbers, with one exception: a connection whose fifth to eighth bytes are `21 12 a4 42`, as STUN's are, may be closed with no reply.
+A connection that begins as HTTP, TLS or STUN does is closed with no reply, and changes nothing. That's judged once, by the bytes that have arrived with its first frame, so STUN that's split within its first eight bytes may pass for a request. A valid request is answered whatever its numbers, with one exception: a connection whose fifth to eighth bytes are `21 12 a4 42`, as STUN's are, may be closed with no reply.
 
 | Request | Opcode | Then |
 |-|-|-|

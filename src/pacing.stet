@@ -10,6 +10,7 @@ pub type Speed = Int where 0 <= it <= 1_000
 const wake_interval = 10ms
 
 // Callers wait while a batch runs, so a long stretch is cut into batches of a few milliseconds.
+// A short string's are far quicker, and `yield_now` lets a millisecond of those run together.
 const max_batch_ticks = 500
 
 // The server is stopping, and only some of the ticks have passed.
