@@ -78,12 +78,18 @@ Time moves in ticks of 10 ms. A positive current charges the cells. A cell rests
 - **The record.** The pack keeps its latest 1,000 events, numbered from 1 without gaps. Reading removes nothing, and a request that changes nothing records nothing.
 - **Balancing.** A cell is bled at 100 mA while it's at least 80% full, over half a percent fuller than the emptiest, and between 0 and 50 °C, unless the pack is discharging.
 - **Wear.** Anyone may set a cell's capacity, down or up, whatever the switches are doing. The cell keeps its charge, so a smaller cell is a fuller one, and its voltage, the limits, the current and the balancing follow at once. A capacity with no room for that charge is refused, so discharge a cell first to wear it further. The least that fits is its charge in µC over 3,600,000, rounded up.
-- **Control.** The caller who starts the precharge controls the pack until the switches open. They open when its connection ends, which includes 60 real seconds of silence. Taking waiting replies counts as a sign of life, so a slow reader may keep the pack for minutes after its last request. But the server can't see it read replies that TCP has already delivered, so to be sure of the pack, send a request more often than once a minute.
+
+## How callers are served
+- **Control.** The caller who starts the precharge is the *controller* until the switches open, and only it may request a current. The switches open when its connection ends.
+- **Silence.** A connection ends after 60 real seconds of silence. Taking waiting replies counts as a sign of life, so a slow reader may keep the pack for minutes after its last request. But the server can't see it read replies that TCP has already delivered, so to be sure of the pack, send a request more often than once a minute.
+- **A piped run.** A caller may send all of its requests at once and close its sending side. So long as it's still reading, it gets every reply, and it keeps the pack until its last request has been answered.
+- **A TCP reset.** Resetting a connection abandons that caller's advance within 500 ticks, even if its sending side was closed first. That isn't promised with over 64 KB of requests queued behind the advance.
+- **A hang-up.** A plain hang-up looks like a piped run until a reply bounces, which resets the connection. So requests that arrived before it may still be carried out, and a controller who hangs up during its own advance keeps the pack, and its current, until that advance is over.
+- **A full server.** When the server is full, a caller whose first request has stalled for over 5 s gives way to a newcomer, and gets refusal 2. A caller who has been served is never dropped for room, so a server that's full of those refuses a newcomer, even one who has come to disconnect.
+- **Other protocols.** A connection that begins as HTTP, TLS or STUN does is closed with no reply, and changes nothing. That's judged once, by the bytes that have arrived with its first frame, so STUN that's split within its first eight bytes may pass for a request, and HTTP or TLS whose first piece is too short to recognize gets refusal 1. A valid request is answered whatever its numbers, with one exception: a connection whose fifth to eighth bytes are `21 12 a4 42`, as STUN's are, may be closed with no reply.
 
 ## The protocol
 Every message is a u16 size and then that many bytes. Numbers are big-endian. Each request gets one reply, in order.
-
-A connection that begins as HTTP, TLS or STUN does is closed with no reply, and changes nothing. That's judged once, by the bytes that have arrived with its first frame, so STUN that's split within its first eight bytes may pass for a request. A valid request is answered whatever its numbers, with one exception: a connection whose fifth to eighth bytes are `21 12 a4 42`, as STUN's are, may be closed with no reply.
 
 | Request | Opcode | Then |
 |-|-|-|
@@ -111,8 +117,6 @@ A refusal is one byte, and changes nothing:
 | 4 | The main switch isn't closed |
 | 5 | There's no such cell, the resistance is 0, or the capacity is out of range or too small for the cell's charge |
 | 6 | The pack has tripped. A connect needs a reset first, and a reset needs 1,000 ticks to have passed |
-
-When the server is full, a caller whose first request has stalled for over 5 s gives way to a newcomer, and gets refusal 2. A caller who has been served is never dropped for room, so a server that's full of those refuses a newcomer, even one who has come to disconnect.
 
 Any other reply is the status after the request:
 
@@ -224,7 +228,7 @@ These hold for any cells, requests and injected failures. A *command* is any req
 ## What's only tested
 The proofs stop at the functions that parse a request, change the pack and write a reply. These are only tested:
 - What joins those to the sockets: framing, giving each request to the right function with its own session's identity, that a closed, reset or silent connection ends its session, callers who act at once or in a crowd, and a shutdown.
-- That a TCP reset abandons its caller's advance within 500 ticks, even if its sending side was closed first, and that a piped run that's still reading gets every reply. The 500 ticks aren't promised with over 64 KB of requests queued. A plain hang-up looks like a piped run until a reply bounces, so a controller who hangs up during its own advance keeps its session, and its current, until that advance is over.
+- What becomes of a piped run, a TCP reset and a hang-up.
 - That real HTTP, TLS and STUN are recognized, and that a connection's opening, and nothing later, is judged before any request is carried out.
 - That no valid request is taken for a malformed or out-of-range one.
 - The refusals' codes, and what a full server does.
