@@ -1,120 +1,13 @@
 // These tests run the real main on a simulated network and clock. They write and read the bytes
 // themselves, as README.md lays them out.
-import cursor
 import tasks
 import server/scenarios { checkpoint, close, send_sigterm, wait, write_bytes }
-
-fn with_running_server(options: [Str], scenario: fn()) {
-  scenarios.run(main, settings: ["--listen", "127.0.0.1:8090"] + options, scenario)
-}
-
-// The pack's time moves only when the test advances it.
-fn with_server(options: [Str], scenario: fn()) {
-  with_running_server(["--speed", "0"] + options, scenario)
-}
-
-// Sends one request on the named connection, and returns the body of the reply.
-fn call(connection: Str, request: [u8]) -> List<u8> {
-  reply = write_bytes(connection, framed(request), 1s).bytes()
-  expect reply.be16(0) == u16(reply.size - 2)
-  copy reply[2..]
-}
-
-type Position = open | precharging | connected
-
-data Status {
-  switches: Position,
-  fault: Int,
-  ticks: Int,
-  voltage: Int,
-  bus_voltage: Int,
-  current: Int,
-  requested: Int,
-  charge_limit: Int,
-  discharge_limit: Int,
-  charged: Int,
-  discharged: Int,
-}
-
-data Reading {
-  is_bleeding: Bool,
-  voltage: Int,
-  millidegrees: Int,
-  capacity_mah: Int,
-  resistance: Int,
-  charge: Int,
-  initial_charge: Int,
-  bled: Int,
-  leaked: Int,
-}
-
-fn parse_status(edit fields: cursor.Cursor) -> Status {
-  expect fields.u8() == 0
-  Status {
-    switches: Position.all[fields.u8()],
-    fault: fields.u8(),
-    ticks: Int(fields.be64()),
-    voltage: fields.be32(),
-    bus_voltage: fields.be32(),
-    current: i32.wrap(fields.be32()),
-    requested: i32.wrap(fields.be32()),
-    charge_limit: fields.be32(),
-    discharge_limit: fields.be32(),
-    charged: Int(fields.be64()),
-    discharged: Int(fields.be64()),
-  }
-}
-
-fn parse_reading(edit fields: cursor.Cursor) -> Reading {
-  Reading {
-    is_bleeding: fields.u8() == 1,
-    voltage: fields.be32(),
-    millidegrees: i32.wrap(fields.be32()),
-    capacity_mah: fields.be32(),
-    resistance: fields.be16(),
-    charge: Int(fields.be64()),
-    initial_charge: Int(fields.be64()),
-    bled: Int(fields.be64()),
-    leaked: Int(fields.be64()),
-  }
-}
-
-fn call_for_status(connection: Str, request: [u8]) -> Status {
-  body = call(connection, request)
-  var fields = cursor.new(body)
-  status = parse_status(edit fields)
-  expect fields.is_at_end()
-  status
-}
-
-fn read_status(connection: Str) -> Status { call_for_status(connection, [0x01]) }
-fn connect(connection: Str) -> Status { call_for_status(connection, [0x03]) }
-fn disconnect(connection: Str) -> Status { call_for_status(connection, [0x04]) }
-
-fn current_request(milliamps: i32) -> List<u8> { concat([[0x05], u32.wrap(milliamps).be_bytes()]) }
-
-fn request_current(connection: Str, milliamps: i32) -> Status {
-  call_for_status(connection, current_request(milliamps))
-}
-
-fn advance(connection: Str, ticks: u16) -> Status {
-  call_for_status(connection, concat([[0x10], ticks.be_bytes()]))
-}
-
-// Every poll also checks that the readings add up.
-fn read_cells(connection: Str) -> List<Reading> {
-  body = call(connection, [0x02])
-  var fields = cursor.new(body), readings = List<Reading>()
-  status = parse_status(edit fields)
-  for _ in 0..Int(fields.u8()) { readings.push(parse_reading(edit fields)) }
-
-  expect fields.is_at_end()
-  expect readings.sum(it => it.voltage) == status.voltage
-  for it in readings {
-    expect it.charge == it.initial_charge + status.charged - status.discharged - it.bled - it.leaked
-  }
-
-  readings
+import /test/replies { Causes, Event, Reading, Status }
+import ./scenes/client {
+  advance, call, call_for_status, call_together, capacity_request, connect, current_request,
+  disconnect, framed, hold_current, read_causes, read_cells, read_events, read_kinds, read_status,
+  request_current, reset, set_capacity, set_tolerance, with_connected_pack, with_running_server,
+  with_server,
 }
 
 test "a caller polls the cells" with scenarios {
@@ -462,24 +355,6 @@ test "a shutdown doesn't wait for an idle caller" with scenarios {
 
 // ## The trip
 
-fn set_tolerance(connection: Str, grace: u16, margin: u16) -> Status {
-  call_for_status(connection, concat([[0x13], grace.be_bytes(), margin.be_bytes()]))
-}
-
-// Caller "a" controls the default pack, at tick 300.
-fn with_connected_pack(scenario: fn()) {
-  with_server([], () => {
-    _ = connect("a")
-    expect advance("a", 300) is Status { charge_limit: 18_321, discharge_limit: 36_642, .. }
-    scenario()
-  })
-}
-
-fn hold_current(milliamps: i32, ticks: u16) -> Status {
-  _ = request_current("a", milliamps)
-  advance("a", ticks)
-}
-
 test "firmware that draws far too much trips the pack after 200 ticks" with scenarios {
   with_connected_pack(() => {
     expect hold_current(-500_000, 199) is Status { switches: :connected, current: -36_642, .. }
@@ -552,8 +427,6 @@ test "with a grace of 0, an offence is recorded but nothing trips" with scenario
 
 // ## The latch
 
-fn reset(connection: Str) -> Status { call_for_status(connection, [0x06]) }
-
 test "a trip lasts until a reset, which has to wait 1,000 ticks" with scenarios {
   with_connected_pack(() => {
     _ = hold_current(-500_000, 200)
@@ -604,25 +477,6 @@ test "with no trip on show, a reset changes nothing" with scenarios {
 
 // ## The cause
 
-// Each limit has a cell and a reason.
-data Causes { charge: (u8, u8), discharge: (u8, u8), count: Int, grace: Int, margin: Int }
-
-fn read_causes(connection: Str) -> Causes {
-  body = call(connection, [0x07])
-  var fields = cursor.new(body)
-  _ = parse_status(edit fields)
-  causes = Causes {
-    charge: (fields.u8(), fields.u8()),
-    discharge: (fields.u8(), fields.u8()),
-    count: fields.be16(),
-    grace: fields.be16(),
-    margin: fields.be16(),
-  }
-
-  expect fields.is_at_end()
-  causes
-}
-
 test "the limits have causes only while the pack is connected" with scenarios {
   with_server([], () => {
     unconnected = Causes { charge: (0, 0), discharge: (0, 0), count: 0, grace: 200, margin: 1_000 }
@@ -654,36 +508,6 @@ test "firmware that backs off in time from a failing cell isn't tripped" with sc
 }
 
 // ## The record
-
-data Event {
-  number: Int,
-  ticks: Int,
-  kind: Int,
-  fault: Int = 0,
-  offence: (i32, u32, u8, u8) = (0, 0, 0, 0),  // The request, the limit, its cell and its reason.
-}
-
-fn parse_event(edit fields: cursor.Cursor) -> Event {
-  Event {
-    number: Int(fields.be64()),
-    ticks: Int(fields.be64()),
-    kind: fields.u8(),
-    fault: fields.u8(),
-    offence: (i32.wrap(fields.be32()), fields.be32(), fields.u8(), fields.u8()),
-  }
-}
-
-fn read_events(connection: Str, from: u64) -> List<Event> {
-  body = call(connection, concat([[0x08], from.be_bytes()]))
-  var fields = cursor.new(body), events = List<Event>()
-  _ = parse_status(edit fields)
-  for _ in 0..Int(fields.u8()) { events.push(parse_event(edit fields)) }
-
-  expect fields.is_at_end()
-  events
-}
-
-fn read_kinds(connection: Str) -> List<Int> { read_events(connection, 0).map(it => it.kind) }
 
 test "the latest 1,000 events are kept, and read 100 at a time" with scenarios {
   with_server([], () => {
@@ -731,14 +555,6 @@ test "callers who advance, reset and connect at once leave one event for each ch
 }
 
 // ## Wear
-
-fn capacity_request(index: u8, capacity_mah: u32) -> List<u8> {
-  concat([[0x14, index], capacity_mah.be_bytes()])
-}
-
-fn set_capacity(connection: Str, index: u8, capacity_mah: u32) -> Status {
-  call_for_status(connection, capacity_request(index, capacity_mah))
-}
 
 test "a worn cell is fuller, is bled, and sets both limits" with scenarios {
   with_server([], () => {
@@ -912,17 +728,6 @@ test "the capacity that looks like STUN is refused, unless it opens a connection
 // ## Other protocols
 
 const stun_cookie: List<u8> = [0x21, 0x12, 0xa4, 0x42]
-
-fn framed(request: [u8]) -> List<u8> { concat([u16(request.size).be_bytes(), request]) }
-
-// Sends the requests in one write, and returns the bodies of the replies.
-fn call_together(connection: Str, requests: [List<u8>]) -> List<List<u8>> {
-  frames = requests.flat_map(it => framed(it))
-  replies = write_bytes(connection, frames, 1s).bytes()
-  var fields = cursor.new(replies), bodies = List<List<u8>>()
-  while not fields.is_at_end() { bodies.push(fields.bytes(fields.be16())) }
-  bodies
-}
 
 test "a grace and a margin that spell STUN's cookie are set like any others" with scenarios {
   request = concat([[0x13], stun_cookie])
