@@ -3,11 +3,11 @@
 import tasks
 import server/scenarios { checkpoint, close, send_sigterm, wait, write_bytes }
 import /test/replies { Causes, Event, Reading, Status }
+import /test/requests { framed }
 import ./scenes/client {
-  advance, call, call_for_status, call_together, capacity_request, connect, current_request,
-  disconnect, framed, hold_current, read_causes, read_cells, read_events, read_kinds, read_status,
-  request_current, reset, set_capacity, set_tolerance, with_connected_pack, with_running_server,
-  with_server,
+  advance, call, call_for_status, call_together, connect, disconnect, hold_current, read_causes,
+  read_cells, read_events, read_kinds, read_status, request_current, reset, set_capacity,
+  set_condition, set_tolerance, with_connected_pack, with_running_server, with_server,
 }
 
 test "a caller polls the cells" with scenarios {
@@ -81,14 +81,13 @@ test "a caller makes one cell fail, and the inverter sees the limits fall" with 
     _ = connect("inverter")
     _ = advance("rig", 300)
 
-    // Cell 3 gets 512 milliohms, -5 degrees and a leak of 258 mA.
-    failing = call_for_status("rig", [0x11, 3, 2, 0, 0xfb, 1, 2])
+    failing = set_condition("rig", 3, milliohms: 512, celsius: -5, leak_milliamps: 258)
     expect failing.charge_limit == 0 and 1_500 < failing.discharge_limit < 1_610
     _ = advance("rig", 100)
     expect read_cells("inverter")[3]
       is Reading { resistance: 512, millidegrees: -5_000, leaked: 258_000, .. }
 
-    _ = call_for_status("rig", [0x11, 3, 0, 5, 70, 0, 0])
+    _ = set_condition("rig", 3, milliohms: 5, celsius: 70)
     expect advance("rig", 1) is Status { switches: :open, fault: 3, .. }
   })
 }
@@ -110,26 +109,14 @@ fn read_books(connection: Str) -> List<(Int, Int, Int)> {
 }
 
 test "no request but an advance moves time or charge" with scenarios {
-  requests: List<List<u8>> = [
-    [0x01],
-    [0x02],
-    [0x03],
-    current_request(-5_000),
-    [0x11, 1, 0, 9, 30, 0xff, 0xff],
-    [0x12, 0xff, 0xff],
-    [0x13, 0, 1, 0, 0],
-    capacity_request(2, 50_000),
-    [0x06],
-    [0x07],
-    [0x08, 0, 0, 0, 0, 0, 0, 0, 0],
-    [0x04],
-    [0x03],
-  ]
+  others = requests.samples.filter(it => it != requests.advance(1))
   with_server(["--charge", "90"], () => {
     _ = connect("a")
     _ = advance("a", 300)
     books = read_books("a")
-    for request in requests {
+
+    // The samples end with a disconnect, so the last request starts a precharge.
+    for request in others + [requests.connect] {
       expect call("a", request)[0] == 0
       expect read_books("a") == books and read_status("a").ticks == 300
     }
@@ -142,7 +129,7 @@ test "no request but an advance moves time or charge" with scenarios {
 
 test "a failed precharge says why" with scenarios {
   (failure, fault) =
-    each((concat([[0x12, 1, 0]]), 1), (concat([[0x11, 0, 0xff, 0xff, 25, 0, 0]]), 2))
+    each((requests.set_bus_leak(256), 1), (requests.set_condition(0, milliohms: 65_535), 2))
   with_server([], () => {
     _ = call_for_status("a", failure)
     _ = connect("a")
@@ -154,20 +141,22 @@ test "a failed precharge says why" with scenarios {
 test "a cell that isn't there, or no resistance, is refused" with scenarios {
   with_server([], () => {
     _ = connect("a")
-    expect call("a", [0x11, 16, 0, 5, 25, 0, 0]) == [5]
-    expect call("a", [0x11, 15, 0, 0, 25, 0, 0]) == [5]
+    expect call("a", requests.set_condition(16, milliohms: 5)) == [5]
+    expect call("a", requests.set_condition(15, milliohms: 0)) == [5]
     expect read_status("a").switches is :precharging
-    expect call("a", [0x11, 15, 0, 0, 25, 0, 0, 0]) == [1]
+
+    too_long = requests.set_condition(15, milliohms: 0) + [0]
+    expect call("a", too_long) == [1]
   })
 }
 
 test "only the controller sets the current, and only once it's connected" with scenarios {
   with_server([], () => {
-    expect call("a", current_request(-1)) == [4]
+    expect call("a", requests.current(-1)) == [4]
     _ = connect("a")
-    expect call("a", current_request(-1)) == [4]
+    expect call("a", requests.current(-1)) == [4]
     _ = advance("a", 300)
-    expect call("b", current_request(-1)) == [3]
+    expect call("b", requests.current(-1)) == [3]
     expect read_status("a").current == 0
   })
 }
@@ -178,7 +167,7 @@ test "an emergency stop wins a race with a request for current" with scenarios {
     _ = advance("a", 300)
     _ = simulate(
       only: [],
-      () => tasks.all(() => call("a", current_request(-9)), () => disconnect("b")),
+      () => tasks.all(() => call("a", requests.current(-9)), () => disconnect("b")),
     )
     expect read_status("a") is Status { switches: :open, current: 0, requested: 0, .. }
   })
@@ -186,7 +175,8 @@ test "an emergency stop wins a race with a request for current" with scenarios {
 
 test "of the callers who connect at once, just one gets the pack" with scenarios {
   with_server([], () => {
-    codes = simulate(only: [], () => tasks.map_index(3, i => call("caller-{i}", [0x03])[0]))
+    codes =
+      simulate(only: [], () => tasks.map_index(3, i => call("caller-{i}", requests.connect)[0]))
     expect codes.sorted() == [0, 3, 3]
   })
 }
@@ -194,11 +184,11 @@ test "of the callers who connect at once, just one gets the pack" with scenarios
 test "anyone may open the switches, which frees the pack" with scenarios {
   with_server([], () => {
     _ = connect("a")
-    expect call("b", [0x03]) == [3]
+    expect call("b", requests.connect) == [3]
     expect connect("a").switches is :precharging
     expect disconnect("b").switches is :open
     expect connect("b").switches is :precharging
-    expect call("a", [0x03]) == [3]
+    expect call("a", requests.connect) == [3]
   })
 }
 
@@ -261,7 +251,7 @@ test "a former controller has no hold on the next one's pack" with scenarios {
     expect advance("next", 500) is Status { switches: :connected, requested: 0, .. }
     _ = request_current("next", -7)
 
-    expect call("former", current_request(9_000)) == [3]
+    expect call("former", requests.current(9_000)) == [3]
     close("former")
     wait(1s)
     expect read_status("next") is Status { switches: :connected, current: -7, .. }
@@ -299,21 +289,22 @@ test "simulated time keeps pace with the speed" with scenarios {
 
 test "a frame may arrive in pieces, or together with the next" with scenarios {
   with_server(["--cells", "1"], () => {
-    whole = write_bytes("a", [0, 1, 0x02], 1s).bytes()
-    expect write_bytes("b", [0], 1s).bytes().is_empty()
-    expect write_bytes("b", [1, 0x02, 0, 1, 0x02], 1s).bytes() == whole + whole
+    poll = framed(requests.read_cells)
+    whole = write_bytes("a", poll, 1s).bytes()
+    expect write_bytes("b", poll[..1], 1s).bytes().is_empty()
+    expect write_bytes("b", concat([poll[1..], poll]), 1s).bytes() == whole + whole
   })
 }
 
 test "a malformed frame closes the connection" with scenarios {
   frames: List<List<u8>> = [
-    [0, 0],
-    [0, 1, 0xff],
-    [0, 2, 0x02, 0],
-    [0, 2, 0x10, 0],
-    [0, 17],
+    framed([]),
+    framed([0xff]),  // There's no such opcode.
+    framed(requests.read_cells + [0]),
+    framed(requests.advance(0)[..2]),
+    [0, 17],  // These two are sizes that no request has.
     [0xff, 0xff],
-    [0x16, 0x03, 0x01, 0, 1, 0x02],
+    [0x16, 0x03, 0x01, 0, 1, 0x02],  // This is TLS, but isn't how a client begins.
     concat(["hello there\r\n"]),
   ]
   with_server([], () => {
@@ -330,8 +321,8 @@ test "a connection that begins as a browser's would is closed with no reply" wit
   stun = stun_header([0, 1, 0x04, 0])
 
   // This request is valid, but its frame's fifth to eighth bytes are the cookie.
-  lookalike = concat([[0x11, 0], stun_cookie, [0]])
-  opening = each(concat(["GET / HTTP/1.1\r\n\r\n"]), stun, concat([[0, 7], lookalike]))
+  lookalike = requests.set_condition(0, milliohms: 8_466, celsius: -92, leak_milliamps: 16_896)
+  opening = each(concat(["GET / HTTP/1.1\r\n\r\n"]), stun, framed(lookalike))
   with_server([], () => {
     before = connect("a")
     reply = write_bytes("page", opening, 1s)
@@ -416,7 +407,7 @@ test "a request may be over its limit by the margin, and no more" with scenarios
 test "with a grace of 0, an offence is recorded but nothing trips" with scenarios {
   with_connected_pack(() => {
     _ = set_tolerance("rig", grace: 0, margin: 0)
-    expect call_for_status("rig", [0x11, 5, 0, 6, 5, 0, 0]).charge_limit == 9_926
+    expect set_condition("rig", 5, milliohms: 6, celsius: 5).charge_limit == 9_926
     expect read_causes("rig") is Causes { charge: (5, 2), discharge: (4, 1), .. }
     expect hold_current(500_000, 6_000) is Status { switches: :connected, current: 11_135, .. }
     expect read_causes("rig") is Causes { count: 0, grace: 0, margin: 0, .. }
@@ -430,13 +421,13 @@ test "with a grace of 0, an offence is recorded but nothing trips" with scenario
 test "a trip lasts until a reset, which has to wait 1,000 ticks" with scenarios {
   with_connected_pack(() => {
     _ = hold_current(-500_000, 200)
-    expect call("a", [0x03]) == [6] and call("b", [0x03]) == [6]
-    expect call("a", current_request(-1)) == [4] and call("b", current_request(-1)) == [4]
+    expect call("a", requests.connect) == [6] and call("b", requests.connect) == [6]
+    expect call("a", requests.current(-1)) == [4] and call("b", requests.current(-1)) == [4]
     expect disconnect("a").fault == 5
     expect set_tolerance("a", grace: 0, margin: 0).fault == 5
 
     _ = advance("a", 999)
-    expect call("a", [0x06]) == [6]
+    expect call("a", requests.reset) == [6]
     _ = advance("a", 1)
     expect reset("a") is Status { switches: :open, fault: 0, .. }
 
@@ -457,7 +448,7 @@ test "a trip outlasts its controller, and doesn't wear off" with scenarios {
     wait(1s)
     later = advance("b", 5_000)
     expect later.fault == 4 and later.charged == tripped.charged
-    expect call("b", [0x03]) == [6]
+    expect call("b", requests.connect) == [6]
     expect reset("b").fault == 0
     expect read_kinds("b") == [1, 2, 7, 5, 6]
   })
@@ -468,7 +459,7 @@ test "with no trip on show, a reset changes nothing" with scenarios {
     offending = hold_current(-500_000, 100)
     expect reset("b") == offending
 
-    _ = call_for_status("b", [0x11, 3, 0, 5, 70, 0, 0])
+    _ = set_condition("b", 3, milliohms: 5, celsius: 70)
     overheated = advance("b", 1)
     expect overheated.fault == 3 and reset("b") == overheated
     expect read_events("b", 4) == [Event { number: 4, ticks: 401, kind: 5, fault: 3 }]
@@ -493,7 +484,7 @@ test "the limits have causes only while the pack is connected" with scenarios {
 test "firmware that backs off in time from a failing cell isn't tripped" with scenarios {
   with_connected_pack(() => {
     _ = request_current("a", -30_000)
-    expect call_for_status("rig", [0x11, 3, 0x01, 0x90, 25, 0, 0])
+    expect set_condition("rig", 3, milliohms: 400)
       is Status { charge_limit: 950, discharge_limit: 2_049, .. }
     expect read_causes("rig") is Causes { charge: (3, 3), discharge: (3, 3), .. }
 
@@ -545,7 +536,7 @@ test "callers who advance, reset and connect at once leave one event for each ch
     codes = simulate(only: [], () => tasks.map_index(3, i => {
       _ = advance("caller-{i}", 1_200)
       _ = reset("caller-{i}")
-      call("caller-{i}", [0x03])[0]
+      call("caller-{i}", requests.connect)[0]
     }))
 
     expect codes.sorted() == [0, 3, 3]
@@ -647,7 +638,7 @@ test "a drained cell can be worn to less than it began with, and keeps its heat"
       ..,
     }
 
-    expect call_for_status("a", [0x11, 3, 0x01, 0x90, 25, 0, 0])
+    expect set_condition("a", 3, milliohms: 400)
       is Status { charge_limit: 463, discharge_limit: 2_536, .. }
     expect read_cells("a")[3].capacity_mah == 8_000
   })
@@ -656,14 +647,14 @@ test "a drained cell can be worn to less than it began with, and keeps its heat"
 test "a cell that isn't there, or a capacity outside the range, is refused" with scenarios {
   with_server([], () => {
     start = read_cells("a")
-    expect call("a", capacity_request(16, 20_000)) == [5]
+    expect call("a", requests.set_capacity(16, 20_000)) == [5]
     for capacity_mah in [0, 999, 100_001, 4_294_967_295] {
-      expect call("a", capacity_request(3, u32(capacity_mah))) == [5]
+      expect call("a", requests.set_capacity(3, u32(capacity_mah))) == [5]
     }
 
     expect read_cells("a") == start
 
-    too_long = write_bytes("a", concat([[0, 7], capacity_request(3, 100_001), [0]]), 1s)
+    too_long = write_bytes("a", framed(requests.set_capacity(3, 100_001) + [0]), 1s)
     expect too_long.bytes() == [0, 1, 1] and too_long.is_closed()
   })
 }
@@ -671,7 +662,7 @@ test "a cell that isn't there, or a capacity outside the range, is refused" with
 test "a capacity with no room for the cell's charge is refused" with scenarios {
   with_server([], () => {
     start = read_cells("a")
-    expect call("a", capacity_request(3, each(u32(1_000), u32(11_517)))) == [5]
+    expect call("a", requests.set_capacity(3, each(u32(1_000), u32(11_517)))) == [5]
     expect read_cells("a") == start
 
     _ = set_capacity("a", 3, 11_518)
@@ -704,7 +695,8 @@ test "callers who wear cells during a charge each get their own, or a refusal" w
       () => tasks.all(
         () => advance("a", 1_001),
         () => set_capacity("b", 4, 15_000),
-        () => call("c", capacity_request(3, 11_518)),  // This fits only until the charge begins.
+        // This fits only until the charge begins.
+        () => call("c", requests.set_capacity(3, 11_518)),
       ),
     )
 
@@ -716,9 +708,9 @@ test "callers who wear cells during a charge each get their own, or a refusal" w
 }
 
 test "the capacity that looks like STUN is refused, unless it opens a connection" with scenarios {
-  lookalike = capacity_request(3, 554_869_826)
+  lookalike = requests.set_capacity(3, 554_869_826)
   with_server([], () => {
-    reply = write_bytes("page", concat([[0, 6], lookalike]), 1s)
+    reply = write_bytes("page", framed(lookalike), 1s)
     expect reply.bytes().is_empty() and reply.is_closed()
     _ = read_status("a")
     expect call("a", lookalike) == [5]
@@ -730,15 +722,15 @@ test "the capacity that looks like STUN is refused, unless it opens a connection
 const stun_cookie: List<u8> = [0x21, 0x12, 0xa4, 0x42]
 
 test "a grace and a margin that spell STUN's cookie are set like any others" with scenarios {
-  request = concat([[0x13], stun_cookie])
+  request = requests.set_tolerance(grace: 0x2112, margin: 0xa442)
   with_server([], () => {
-    replies = if each(false, true) {
-      call_together("a", [[0x03], request])
+    answers = if each(false, true) {
+      call_together("a", [requests.connect, request])
     } else {
-      [call("a", [0x03]), call("a", request)]
+      [call("a", requests.connect), call("a", request)]
     }
 
-    expect replies == List.filled(2, call("a", [0x01]))
+    expect answers == List.filled(2, call("a", requests.read_status))
     expect read_status("a").switches is :precharging
     expect read_causes("a") is Causes { grace: 8_466, margin: 42_050, .. }
     expect read_kinds("a") == [1]
@@ -749,7 +741,7 @@ test "a current or an event's number that spells it leaves the controller its pa
   with_server([], () => {
     before = connect("a")
     if each(false, true) {
-      expect call("a", current_request(554_869_826)) == [4]
+      expect call("a", requests.current(554_869_826)) == [4]
     } else {
       expect read_events("a", 0x2112_a442_0000_0000).is_empty()
     }
@@ -765,27 +757,10 @@ test "a first request may have the cookie where framed STUN does" with scenarios
   })
 }
 
-// A well-formed request of each kind.
-const sample_requests: List<List<u8>> = [
-  [0x01],
-  [0x02],
-  [0x03],
-  [0x04],
-  [0x05, 0, 0, 0, 1],
-  [0x06],
-  [0x07],
-  [0x08, 0, 0, 0, 0, 0, 0, 0, 1],
-  [0x10, 0, 1],
-  [0x11, 0, 0, 5, 25, 0, 0],
-  [0x12, 0, 1],
-  [0x13, 0, 1, 0, 1],
-  [0x14, 0, 0, 1, 0, 0],
-]
-
 // Every kind of request that has room for `mark` among its numbers, with it at every offset.
 fn requests_with(mark: [u8]) -> List<List<u8>> {
   var marked = List<List<u8>>()
-  for request in sample_requests {
+  for request in requests.samples {
     for at in 1..=request.size - mark.size {
       marked.push(concat([request[..at], mark, request[at + mark.size..]]))
     }
@@ -801,20 +776,24 @@ test "valid requests are answered whatever they spell, but for a cookie in bytes
   is_together = each(false, true)
 
   // These put the marked request at every offset where one can begin, up to the tenth byte.
-  leads: List<List<List<u8>>> = [[], [[0x01], [0x01]], [[0x01], [0x01], [0x01]]]
+  leads: List<List<List<u8>>> = [
+    [],
+    [requests.read_status, requests.read_status],
+    [requests.read_status, requests.read_status, requests.read_status],
+  ]
   with_server(["--cells", "1"], () => {
-    for lead in leads + sample_requests.map(it => List.filled(1, it)) {
+    for lead in leads + requests.samples.map(it => List.filled(1, it)) {
       for request in requests_with(mark) {
-        requests = lead + [request, [0x01]]
-        if requests.flat_map(it => framed(it))[4..].starts_with(stun_cookie) { continue }
+        batch = lead + [request, requests.read_status]
+        if requests.framed_together(batch)[4..].starts_with(stun_cookie) { continue }
 
-        replies = if is_together {
-          call_together("a", requests)
+        answers = if is_together {
+          call_together("a", batch)
         } else {
-          requests.map(it => call("a", it))
+          batch.map(it => call("a", it))
         }
 
-        expect replies.size == requests.size and replies[replies.size - 1][0] == 0
+        expect answers.size == batch.size and answers[answers.size - 1][0] == 0
         close("a")
       }
     }
@@ -824,7 +803,7 @@ test "valid requests are answered whatever they spell, but for a cookie in bytes
 // Each stray is sent in the given pieces, on a new connection.
 fn expect_strays_ignored(strays: [List<List<u8>>]) {
   with_connected_pack(() => {
-    reads: List<List<u8>> = [[0x02], [0x07], [0x08, 0, 0, 0, 0, 0, 0, 0, 0]]
+    reads: List<List<u8>> = [requests.read_cells, requests.read_causes, requests.read_events(0)]
     before = call_together("a", reads)
     for pieces in strays {
       for index, piece in pieces {
@@ -849,7 +828,7 @@ test "real HTTP, TLS and STUN get no reply, and change nothing" with scenarios {
     [stun_header([0, 20, 0, 1, 0, 0])],  // Over TCP, it may have its size in front.
     [client_hello + List.filled(506, u8(0))],
     [concat(["GET / HTTP/1.1\r\nHost: pack\r\n\r\n"])],
-    [concat(["POST /stop HTTP/1.0\r\nContent-Length: 3\r\n\r\n", framed([0x04])])],
+    [concat(["POST /stop HTTP/1.0\r\nContent-Length: 3\r\n\r\n", framed(requests.disconnect)])],
     [concat(["GET /", "a".repeat(9_000), " HTTP/1.1\r\n\r\n"])],
     [concat(["CONNECT pack:443 HTTP/1.1\r\n\r\n"])],
     [concat(["PRI * HTTP/2.0\r\n\r\nSM\r\n\r\n"])],
@@ -858,7 +837,7 @@ test "real HTTP, TLS and STUN get no reply, and change nothing" with scenarios {
 
 test "STUN isn't taken for any request, however the bytes of that frame are split" with scenarios {
   var strays = List<List<List<u8>>>()
-  for request in sample_requests {
+  for request in requests.samples {
     header = stun_header([0, u8(request.size), request[0], 0])
     for at in 0..min(2 + request.size, 8) { strays.push([header[..at], header[at..]]) }
   }

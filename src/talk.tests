@@ -1,5 +1,6 @@
 // These tests serve with the real options, but with room for just one caller.
 import server/scenarios { close, wait, write_bytes }
+import /test/requests { framed }
 import ./factory
 
 fn serve_one_caller() -> u8 {
@@ -16,7 +17,7 @@ fn serve_one_caller() -> u8 {
   }
 }
 
-const read_status_frame: List<u8> = [0, 1, 0x01]
+const read_status_frame: List<u8> = framed(requests.read_status)
 const server_full_frame: List<u8> = [0, 1, 2]
 
 fn send_as_newcomer(frame: [u8]) -> List<u8> {
@@ -26,15 +27,15 @@ fn send_as_newcomer(frame: [u8]) -> List<u8> {
 }
 
 test "a full server keeps a caller who has been served, at any pace" with scenarios {
-  firsts: List<List<u8>> = [
-    [0, 1, 0x01],
-    [0, 1, 0x03],
-    [0, 5, 0x05, 0, 0, 0, 1],
-    [0, 7, 0x11, 0, 0, 0, 25, 0, 0],
+  firsts = [
+    requests.read_status,
+    requests.connect,
+    requests.current(1),
+    requests.set_condition(0, milliohms: 0),
   ]
-  seconds: List<List<u8>> = [[0, 1, 0x02], [0, 3, 0x10, 0, 1], [0, 7, 0x11, 0, 0, 5, 25, 0, 0]]
-  first = firsts[each(0..firsts.size)]
-  second = seconds[each(0..seconds.size)]
+  seconds = [requests.read_cells, requests.advance(1), requests.set_condition(0, milliohms: 5)]
+  first = framed(firsts[each(0..firsts.size)])
+  second = framed(seconds[each(0..seconds.size)])
   pause = each(6s, 25s, 55s)
   scenarios.run(serve_one_caller, () => {
     var reply = write_bytes("served", first, 1s)
@@ -57,7 +58,7 @@ test "a full server drops a caller who has sent nothing, and says why" with scen
   })
 }
 
-const longest_frame: List<u8> = [0, 9, 0x08, 0, 0, 0, 0, 0, 0, 0, 0]
+const longest_frame: List<u8> = framed(requests.read_events(0))
 
 test "a first request that stalls at any byte gives way after 5 s, and not before" with scenarios {
   start = longest_frame[..each(0..longest_frame.size)]

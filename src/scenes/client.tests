@@ -3,6 +3,7 @@
 import server/scenarios { write_bytes }
 import /src/main
 import /test/replies { Causes, Event, Reading, Status }
+import /test/requests { framed }
 
 // ## Starting the server
 
@@ -26,8 +27,6 @@ pub fn with_connected_pack(scenario: fn()) {
 
 // ## Calls
 
-pub fn framed(request: [u8]) -> List<u8> { concat([u16(request.size).be_bytes(), request]) }
-
 // Sends one request on the named connection, and returns the body of the reply.
 pub fn call(connection: Str, request: [u8]) -> List<u8> {
   reply = write_bytes(connection, framed(request), 1s).bytes()
@@ -37,7 +36,7 @@ pub fn call(connection: Str, request: [u8]) -> List<u8> {
 
 // Sends the requests in one write, and returns the bodies of the replies.
 pub fn call_together(connection: Str, batch: [List<u8>]) -> List<List<u8>> {
-  frames = batch.flat_map(it => framed(it))
+  frames = requests.framed_together(batch)
   replies.split_frames(write_bytes(connection, frames, 1s).bytes())
 }
 
@@ -47,50 +46,54 @@ pub fn call_for_status(connection: Str, request: [u8]) -> Status {
 
 // ## Reads
 
-pub fn read_status(connection: Str) -> Status { call_for_status(connection, [0x01]) }
+pub fn read_status(connection: Str) -> Status { call_for_status(connection, requests.read_status) }
 
 pub fn read_cells(connection: Str) -> List<Reading> {
-  replies.parse_cells(call(connection, [0x02]))
+  replies.parse_cells(call(connection, requests.read_cells))
 }
 
-pub fn read_causes(connection: Str) -> Causes { replies.parse_causes(call(connection, [0x07])) }
+pub fn read_causes(connection: Str) -> Causes {
+  replies.parse_causes(call(connection, requests.read_causes))
+}
 
 pub fn read_events(connection: Str, from: u64) -> List<Event> {
-  replies.parse_events(call(connection, concat([[0x08], from.be_bytes()])))
+  replies.parse_events(call(connection, requests.read_events(from)))
 }
 
 pub fn read_kinds(connection: Str) -> List<Int> { read_events(connection, 0).map(it => it.kind) }
 
 // ## Changes, which have to succeed
 
-pub fn connect(connection: Str) -> Status { call_for_status(connection, [0x03]) }
+pub fn connect(connection: Str) -> Status { call_for_status(connection, requests.connect) }
 
-pub fn disconnect(connection: Str) -> Status { call_for_status(connection, [0x04]) }
+pub fn disconnect(connection: Str) -> Status { call_for_status(connection, requests.disconnect) }
 
-pub fn reset(connection: Str) -> Status { call_for_status(connection, [0x06]) }
-
-pub fn current_request(milliamps: i32) -> List<u8> {
-  concat([[0x05], u32.wrap(milliamps).be_bytes()])
-}
+pub fn reset(connection: Str) -> Status { call_for_status(connection, requests.reset) }
 
 pub fn request_current(connection: Str, milliamps: i32) -> Status {
-  call_for_status(connection, current_request(milliamps))
+  call_for_status(connection, requests.current(milliamps))
 }
 
 pub fn advance(connection: Str, ticks: u16) -> Status {
-  call_for_status(connection, concat([[0x10], ticks.be_bytes()]))
+  call_for_status(connection, requests.advance(ticks))
+}
+
+pub fn set_condition(
+  connection: Str,
+  index: u8,
+  milliohms: u16,
+  celsius: i8 = 25,
+  leak_milliamps: u16 = 0,
+) -> Status {
+  call_for_status(connection, requests.set_condition(index, milliohms, celsius, leak_milliamps))
 }
 
 pub fn set_tolerance(connection: Str, grace: u16, margin: u16) -> Status {
-  call_for_status(connection, concat([[0x13], grace.be_bytes(), margin.be_bytes()]))
-}
-
-pub fn capacity_request(index: u8, capacity_mah: u32) -> List<u8> {
-  concat([[0x14, index], capacity_mah.be_bytes()])
+  call_for_status(connection, requests.set_tolerance(grace, margin))
 }
 
 pub fn set_capacity(connection: Str, index: u8, capacity_mah: u32) -> Status {
-  call_for_status(connection, capacity_request(index, capacity_mah))
+  call_for_status(connection, requests.set_capacity(index, capacity_mah))
 }
 
 // Caller "a" requests the current, and then advances.
