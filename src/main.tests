@@ -1,13 +1,14 @@
-// These tests run the real main on a simulated network and clock. They write and read the bytes
-// themselves, as README.md lays them out.
-import tasks
-import server/scenarios { checkpoint, close, send_sigterm, wait, write_bytes }
+// These tests are scenes, which run the real main on a simulated network and clock. Start here for
+// a pack's ordinary use. scenes/ has the client that they share, and a file for each other subject.
+import server/scenarios { checkpoint, send_sigterm }
 import /test/replies { Reading, Status }
-import /test/requests { framed }
+import /test/requests
 import ./scenes/client {
-  advance, call, call_for_status, connect, disconnect, read_cells, read_status, request_current,
+  advance, call_for_status, connect, disconnect, read_cells, read_status, request_current,
   set_condition, with_running_server, with_server,
 }
+
+// ## Using the pack
 
 test "a caller polls the cells" with scenarios {
   with_server(["--cells", "4"], () => {
@@ -20,20 +21,6 @@ test "a caller polls the cells" with scenarios {
       expect 4 <= reading.resistance <= 8
       expect 47 <= reading.charge / (reading.capacity_mah * 36_000) <= 53
     }
-  })
-}
-
-test "the options pick the cells, and a restart gives the same ones" with scenarios {
-  with_server(["--cells", "3", "--charge", "20", "--seed", "7"], () => {
-    first = read_cells("a")
-    expect first.map(it => it.charge) == factory.build_pack(3, 20, 7).cells.map(it => it.charge)
-    _ = connect("a")
-    _ = advance("a", 300)
-    scenarios.kill()
-    scenarios.start([
-      "--listen", "127.0.0.1:8090", "--speed=0", "--cells=3", "--charge=20", "--seed=7",
-    ])
-    expect read_cells("b") == first
   })
 }
 
@@ -75,6 +62,20 @@ test "a caller draws and supplies current, and is held to the limits" with scena
   })
 }
 
+test "a nearly full pack balances itself with nobody connected" with scenarios {
+  with_server(["--charge", "90"], () => {
+    _ = advance("a", 1_000)
+    readings = read_cells("a")
+    expect readings.any(it => it.is_bleeding)
+    expect readings.min_by(it => it.voltage)?.is_bleeding == false
+    for it in readings {
+      expect it.bled == if it.is_bleeding { 1_000_000 } else { 0 }
+    }
+  })
+}
+
+// ## Making it fail
+
 test "a caller makes one cell fail, and the inverter sees the limits fall" with scenarios {
   with_server([], () => {
     _ = connect("inverter")
@@ -91,41 +92,6 @@ test "a caller makes one cell fail, and the inverter sees the limits fall" with 
   })
 }
 
-test "a nearly full pack balances itself with nobody connected" with scenarios {
-  with_server(["--charge", "90"], () => {
-    _ = advance("a", 1_000)
-    readings = read_cells("a")
-    expect readings.any(it => it.is_bleeding)
-    expect readings.min_by(it => it.voltage)?.is_bleeding == false
-    for it in readings {
-      expect it.bled == if it.is_bleeding { 1_000_000 } else { 0 }
-    }
-  })
-}
-
-fn read_books(connection: Str) -> List<(Int, Int, Int)> {
-  read_cells(connection).map(it => (it.charge, it.bled, it.leaked))
-}
-
-test "no request but an advance moves time or charge" with scenarios {
-  others = requests.samples.filter(it => it != requests.advance(1))
-  with_server(["--charge", "90"], () => {
-    _ = connect("a")
-    _ = advance("a", 300)
-    books = read_books("a")
-
-    // The samples end with a disconnect, so the last request starts a precharge.
-    for request in others + [requests.connect] {
-      expect call("a", request)[0] == 0
-      expect read_books("a") == books and read_status("a").ticks == 300
-    }
-
-    close("a")
-    wait(1s)
-    expect read_books("b") == books and read_status("b").ticks == 300
-  })
-}
-
 test "a failed precharge says why" with scenarios {
   (failure, fault) =
     each((requests.set_bus_leak(256), 1), (requests.set_condition(0, milliohms: 65_535), 2))
@@ -137,73 +103,19 @@ test "a failed precharge says why" with scenarios {
   })
 }
 
-test "a cell that isn't there, or no resistance, is refused" with scenarios {
-  with_server([], () => {
+// ## Starting and stopping
+
+test "the options pick the cells, and a restart gives the same ones" with scenarios {
+  with_server(["--cells", "3", "--charge", "20", "--seed", "7"], () => {
+    first = read_cells("a")
+    expect first.map(it => it.charge) == factory.build_pack(3, 20, 7).cells.map(it => it.charge)
     _ = connect("a")
-    expect call("a", requests.set_condition(16, milliohms: 5)) == [5]
-    expect call("a", requests.set_condition(15, milliohms: 0)) == [5]
-    expect read_status("a").switches is :precharging
-
-    too_long = requests.set_condition(15, milliohms: 0) + [0]
-    expect call("a", too_long) == [1]
-  })
-}
-
-test "callers who advance at once lose no tick" with scenarios {
-  with_server(["--cells", "2"], () => {
-    _ = simulate(only: [], () => tasks.map_index(3, i => advance("caller-{i}", 1_001)))
-    expect read_status("a").ticks == 3_003
-    expect advance("a", 0).ticks == 3_003
-  })
-}
-
-test "the pack connects by itself in real time" with scenarios {
-  with_running_server([], () => {
-    _ = connect("a")
-    wait(2s)
-    expect read_status("a").switches is :precharging
-    wait(1s)
-    expect read_status("a").switches is :connected
-  })
-}
-
-test "simulated time keeps pace with the speed" with scenarios {
-  speed = each(0, 1, 60)
-  with_running_server(["--speed", "{speed}"], () => {
-    first = read_status("a").ticks
-    wait(4_900ms)  // The call took the other 100 ms.
-
-    // A reading is up to one wake of the clock behind.
-    expect (read_status("a").ticks - first - 500 * speed).abs() <= speed
-  })
-}
-
-test "a frame may arrive in pieces, or together with the next" with scenarios {
-  with_server(["--cells", "1"], () => {
-    poll = framed(requests.read_cells)
-    whole = write_bytes("a", poll, 1s).bytes()
-    expect write_bytes("b", poll[..1], 1s).bytes().is_empty()
-    expect write_bytes("b", concat([poll[1..], poll]), 1s).bytes() == whole + whole
-  })
-}
-
-test "a malformed frame closes the connection" with scenarios {
-  frames: List<List<u8>> = [
-    framed([]),
-    framed([0xff]),  // There's no such opcode.
-    framed(requests.read_cells + [0]),
-    framed(requests.advance(0)[..2]),
-    [0, 17],  // These two are sizes that no request has.
-    [0xff, 0xff],
-    [0x16, 0x03, 0x01, 0, 1, 0x02],  // This is TLS, but isn't how a client begins.
-    concat(["hello there\r\n"]),
-  ]
-  with_server([], () => {
-    for index, frame in frames {
-      reply = write_bytes("caller-{index}", frame, 1s)
-      expect reply.bytes() == [0, 1, 1]
-      expect reply.is_closed()
-    }
+    _ = advance("a", 300)
+    scenarios.kill()
+    scenarios.start([
+      "--listen", "127.0.0.1:8090", "--speed=0", "--cells=3", "--charge=20", "--seed=7",
+    ])
+    expect read_cells("b") == first
   })
 }
 
