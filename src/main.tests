@@ -1,11 +1,12 @@
 // These tests are scenes, which run the real main on a simulated network and clock. Start here for
 // a pack's ordinary use. scenes/ has the client that they share, and a file for each other subject.
-import server/scenarios { checkpoint, send_sigterm }
-import /test/replies { Reading, Status }
+import server/scenarios { checkpoint, run_command, send_sigterm }
+import /test/replies { Causes, Event, Reading, Status }
 import /test/requests
 import ./scenes/client {
-  advance, call_for_status, connect, disconnect, read_cells, read_status, request_current,
-  set_condition, with_running_server, with_server,
+  advance, call_for_status, connect, disconnect, hold_current, read_causes, read_cells, read_events,
+  read_status, request_current, reset, set_capacity, set_condition, set_tolerance,
+  with_connected_pack, with_running_server, with_server,
 }
 
 // ## Using the pack
@@ -103,6 +104,21 @@ test "a failed precharge says why" with scenarios {
   })
 }
 
+test "a cell that has leaked until it's empty can't supply a precharge, even once it's mended"
+    with scenarios {
+  with_server(["--charge", "5"], () => {
+    _ = set_condition("a", 3, milliohms: 6, leak_milliamps: 65_535)
+    _ = advance("a", 30_000)
+    _ = set_condition("a", 3, milliohms: 6)
+    expect read_cells("a")[3]
+      is Reading { charge: 0, voltage: 2_800_000, leaked: 6_258_816_000, .. }
+
+    _ = connect("a")
+    expect advance("a", 1) is Status { switches: :open, fault: 2, discharged: 0, .. }
+    expect reset("a").fault == 2
+  })
+}
+
 // ## Starting and stopping
 
 test "the options pick the cells, and a restart gives the same ones" with scenarios {
@@ -116,6 +132,40 @@ test "the options pick the cells, and a restart gives the same ones" with scenar
       "--listen", "127.0.0.1:8090", "--speed=0", "--cells=3", "--charge=20", "--seed=7",
     ])
     expect read_cells("b") == first
+  })
+}
+
+test "a restart clears a trip and the record, restores the tolerance, and undoes wear"
+    with scenarios {
+  with_connected_pack(() => {
+    _ = set_tolerance("a", grace: 1, margin: 0)
+    _ = set_capacity("a", 3, 14_000)
+    expect hold_current(14_001, 1).fault == 4
+
+    scenarios.start([])  // It keeps its options.
+    expect read_status("b") is Status { ticks: 0, fault: 0, .. }
+    expect read_causes("b") is Causes { grace: 200, margin: 1_000, .. }
+    expect read_events("b", 0).is_empty() and read_cells("b")[3].capacity_mah == 21_732
+    _ = connect("b")
+    expect read_events("b", 0) == [Event { number: 1, ticks: 0, kind: 1 }]
+  })
+}
+
+test "a bad or missing option ends the program with exit code 2" with scenarios {
+  scenarios.run(main, autostart: false, () => {
+    for option in ["--cells 0", "--cells 256", "--charge 101", "--speed 1001"] {
+      expect run_command("--listen 127.0.0.1:8090 {option}").exit_code == 2
+    }
+
+    expect run_command("").exit_code == 2
+  })
+}
+
+test "a second server on the same port ends with exit code 1, and the first carries on"
+    with scenarios {
+  with_server([], () => {
+    expect run_command("--listen 127.0.0.1:8090").exit_code == 1
+    expect read_status("a").switches is :open
   })
 }
 

@@ -76,6 +76,20 @@ test "a first request that stalls at any byte gives way after 5 s, and not befor
   })
 }
 
+test "a first request has 5 s in all, however its bytes trickle in" with scenarios {
+  scenarios.run(serve_one_caller, () => {
+    _ = write_bytes("slow", longest_frame[..2], 2s)
+    _ = write_bytes("slow", longest_frame[2..3], 1s)
+    expect send_as_newcomer(read_status_frame) == server_full_frame  // It's been 3 s.
+    wait(900ms)  // That call took the other 100 ms.
+
+    _ = write_bytes("slow", longest_frame[3..4], 2s)
+    expect send_as_newcomer(read_status_frame).get(2) == 0  // It's been 6 s.
+    goodbye = write_bytes("slow", [], 1s)
+    expect goodbye.bytes() == server_full_frame and goodbye.is_closed()
+  })
+}
+
 test "a first request that stalls at any byte is answered if nobody needs the room" with scenarios {
   at = each(0..longest_frame.size)
   scenarios.run(serve_one_caller, () => {

@@ -1,10 +1,10 @@
 // HTTP, TLS and STUN are turned away, and valid requests aren't taken for them.
 import server/scenarios { close, write_bytes }
-import /test/replies { Causes }
+import /test/replies { Causes, Event }
 import /test/requests { framed }
 import ./client {
-  advance, call, call_together, connect, read_causes, read_events, read_kinds, read_status,
-  with_server,
+  advance, call, call_together, connect, disconnect, read_causes, read_events, read_kinds,
+  read_status, with_connected_pack, with_server,
 }
 
 const stun_cookie: List<u8> = [0x21, 0x12, 0xa4, 0x42]
@@ -41,6 +41,7 @@ test "real HTTP, TLS and STUN get no reply, and change nothing" with scenarios {
     [stun_header([1, 1, 0, 0])],
     [stun_header([0, 20, 0, 1, 0, 0])],  // Over TCP, it may have its size in front.
     [client_hello + List.filled(506, u8(0))],
+    [concat(["GET /"])],
     [concat(["GET / HTTP/1.1\r\n\r\n"])],
     [concat(["GET / HTTP/1.1\r\nHost: pack\r\n\r\n"])],
     [concat(["POST /stop HTTP/1.0\r\nContent-Length: 3\r\n\r\n", framed(requests.disconnect)])],
@@ -58,6 +59,29 @@ test "STUN isn't taken for any request, however the bytes of that frame are spli
   }
 
   expect_strays_ignored(strays)
+}
+
+test "HTTP or TLS whose first piece is too short to recognize is malformed" with scenarios {
+  piece = each(concat(["GE"]), concat([[0x16, 0x03]]))
+  with_connected_pack(() => {
+    before = read_status("a")
+    reply = write_bytes("page", piece, 1s)
+    expect reply.bytes() == [0, 1, 1] and reply.is_closed()
+    expect read_status("a") == before
+  })
+}
+
+test "STUN that pauses after the bytes of a whole request passes for that request" with scenarios {
+  header = stun_header([0, 1, 0x04, 0])
+  with_connected_pack(() => {
+    // These three bytes are an emergency stop, which mustn't wait to see what follows.
+    expect framed(requests.disconnect) == header[..3]
+    expect disconnect("page").switches is :open
+
+    reply = write_bytes("page", header[3..], 1s)
+    expect reply.bytes() == [0, 1, 1] and reply.is_closed()
+    expect read_events("a", 3) == [Event { number: 3, ticks: 300, kind: 3 }]
+  })
 }
 
 // ## Valid requests that look like strays

@@ -85,6 +85,23 @@ test "a larger cell is emptier, and the inverter's side follows at once" with sc
   })
 }
 
+test "a cell that grows until it rests under its floor trips firmware that keeps drawing"
+    with scenarios {
+  with_server(["--charge", "6"], () => {
+    _ = connect("a")
+    _ = advance("a", 300)
+    expect request_current("a", -5_000) is Status { current: -5_000, discharge_limit: 16_653, .. }
+    expect set_capacity("a", 3, 100_000) is Status { current: 0, discharge_limit: 0, .. }
+    expect read_cells("a")[3].voltage == 2_995_570
+
+    expect advance("a", 200).fault == 5
+    expect read_events("a", 3) == [
+      Event { number: 3, ticks: 301, kind: 7, offence: (-5_000, 0, 3, 3) },
+      Event { number: 4, ticks: 500, kind: 5, fault: 5, offence: (-5_000, 0, 3, 3) },
+    ]
+  })
+}
+
 test "a drained cell can be worn to less than it began with, and keeps its heat" with scenarios {
   with_connected_pack(() => {
     _ = hold_current(-30_000, 60_000)
