@@ -1,5 +1,6 @@
 // These tests serve with the real options, but with room for just one caller.
 import server/scenarios { close, wait, write_bytes }
+import /test/replies
 import /test/requests { framed }
 import ./factory
 
@@ -18,7 +19,7 @@ fn serve_one_caller() -> u8 {
 }
 
 const read_status_frame: List<u8> = framed(requests.read_status)
-const server_full_frame: List<u8> = [0, 1, 2]
+const server_full_frame: List<u8> = framed(replies.server_full)
 
 fn send_as_newcomer(frame: [u8]) -> List<u8> {
   reply = write_bytes("newcomer", frame, 1s).bytes()

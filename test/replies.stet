@@ -2,6 +2,15 @@
 // server, whose tests rely on it. A refusal, or a reply of the wrong size, fails the test.
 import cursor
 
+// Two refusals, as whole replies.
+pub const server_full: List<u8> = [2]
+pub const out_of_range: List<u8> = [5]
+
+// A fault, and two kinds of event.
+pub const tripped_discharging = 5
+pub const disconnected = 3
+pub const controller_left = 4
+
 pub type Position = open | precharging | connected
 
 pub data Status {
@@ -64,6 +73,9 @@ pub fn parse_cells(body: [u8]) -> List<Reading> {
 
   readings
 }
+
+// The frame's size, the status, the count and the readings.
+pub fn cells_frame_size(cell_count: Size) -> Int { 2 + 51 + 1 + 47 * cell_count }
 
 pub fn parse_causes(body: [u8]) -> Causes {
   var fields = cursor.new(body)

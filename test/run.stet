@@ -4,150 +4,145 @@ import exec
 import net
 import tasks
 import ./client {
-  call, cell_count, event_size, receive, receive_any, send, status_size, u32_at, u64_at,
-  with_server,
+  call, call_for_status, cell_count, connecting_ticks, dial, dial_many, longest_advance,
+  longest_ticks, read_record, read_status, receive, send, take_control, with_server,
 }
+import ./replies { Event }
+import ./requests
 
-const reading_size = 47
+const last_cell = cell_count - 1
 const few_files = 128
 
+// Parsing them checks that each cell's charge adds up.
 fn check_cells(body: [u8]) {
-  if body.size != status_size + 1 + cell_count * reading_size { panic("the size is wrong") }
-
-  through_string = u64_at(body, 35) - u64_at(body, 43)
-  for reading in body[status_size + 1..].chunks(reading_size) {
-    if u32_at(reading, 1) > 4_200_000 { panic("a cell is over its ceiling") }
-
-    lost = u64_at(reading, 31) + u64_at(reading, 39)
-    if u64_at(reading, 15) != u64_at(reading, 23) + through_string - lost {
-      panic("a cell's charge doesn't add up")
-    }
-  }
+  readings = replies.parse_cells(body)
+  if readings.size != cell_count { panic("{readings.size} cells were read") }
+  if readings.any(it => it.voltage > 4_200_000) { panic("a cell is over its ceiling") }
 }
 
-fn check_many_polls_of_a_full_pack(port: net.Port) {
-  inverter = net.connect("127.0.0.1", port)
-  _ = call(inverter, [0x03])
-  if call(inverter, [0x10, 0x01, 0xf4])[1] != 2 { panic("the pack didn't connect") }
-  _ = call(inverter, [0x13, 0, 0, 0, 0])  // A trip would stop the pack from filling.
-  _ = call(inverter, [0x05, 0x7f, 0xff, 0xff, 0xff])
-  if call(inverter, [0x10, 0xff, 0xff])[1] != 2 { panic("the pack stopped charging") }
-
-  var watchers = List<net.Conn>()
-  for _ in 0..200 { watchers.push(net.connect("127.0.0.1", port)) }
-  for caller in watchers { send(caller, [0x02]) }
-  for caller in watchers { check_cells(receive(caller)) }
+// Returns a caller who controls the pack, and asks for all the charging current that there is.
+fn start_a_greedy_charger(port: net.Port) -> net.Conn {
+  charger = take_control(port)
+  _ = call_for_status(charger, requests.set_tolerance(grace: 0, margin: 0))  // It never trips.
+  _ = call_for_status(charger, requests.current(i32.max_value()))
+  charger
 }
 
 // Adds 1,000 events.
 fn fill_the_record(caller: net.Conn) {
   for _ in 0..500 {
-    _ = call(caller, [0x03])
-    _ = call(caller, [0x04])
+    _ = call_for_status(caller, requests.connect)
+    _ = call_for_status(caller, requests.disconnect)
   }
 }
 
-// Returns every kept event, and checks that there are 1,000 with no gaps.
-fn read_a_full_record(caller: net.Conn) -> List<List<u8>> {
-  var events = List<List<u8>>(), next = 0
-  loop {
-    body = call(caller, concat([[0x08], u64(next).be_bytes()]))
-    if body[status_size] == 0 { break }
-    for event in body[status_size + 1..].chunks(event_size) {
-      if next > 0 and u64_at(event, 0) != next { panic("the record has a gap") }
-      next = u64_at(event, 0) + 1
-      events.push(event)
-    }
-  }
-
+fn read_last_of_a_full_record(caller: net.Conn) -> Event {
+  events = read_record(caller)
   if events.size != 1_000 { panic("{events.size} events were kept") }
-  events
+  events[999]
 }
 
-// The last cell trips the pack after the longest grace, at the end of the longest advance.
-fn check_the_latest_trip(port: net.Port) {
-  inverter = net.connect("127.0.0.1", port)
-  fill_the_record(inverter)
-  _ = call(inverter, [0x03])
-  _ = call(inverter, [0x10, 0x01, 0xf4])
-  _ = call(inverter, [0x11, 254, 0x01, 0x90, 25, 0, 0])
-  _ = call(inverter, [0x13, 0xff, 0xff, 0xff, 0xff])
-  _ = call(inverter, [0x05, 0x80, 0, 0, 0])
-  if call(inverter, [0x07])[status_size + 2] != 254 { panic("the wrong cell was blamed") }
-  if call(inverter, [0x10, 0xff, 0xff])[2] != 5 { panic("the pack didn't trip") }
+// ## The largest pack
 
-  trip = read_a_full_record(net.connect("127.0.0.1", port))[999]
-  if u64_at(trip, 8) != 500 + 0xffff or trip[26] != 254 { panic("the trip's event is wrong") }
-}
-
-fn set_capacity(caller: net.Conn, index: Int, capacity_mah: Int) -> List<u8> {
-  send(caller, concat([[0x14, u8(index)], u32(capacity_mah).be_bytes()]))
-  receive_any(caller)
-}
-
-// Under a greedy charger, every cell is worn as far as its charge allows, and then made as large as
-// it can be. The longest advance follows each.
-fn check_the_extremes_of_wear(port: net.Port) {
-  inverter = net.connect("127.0.0.1", port)
-  _ = call(inverter, [0x03])
-  _ = call(inverter, [0x10, 0x01, 0xf4])
-  _ = call(inverter, [0x13, 0, 0, 0, 0])
-  _ = call(inverter, [0x05, 0x7f, 0xff, 0xff, 0xff])
-
-  before = call(inverter, [0x02])
-  for index in 0..cell_count {
-    least = u64_at(before, status_size + 1 + index * reading_size + 15).ceil_div(3_600_000)
-    if set_capacity(inverter, index, least - 1) != [5] { panic("a cell was overfilled") }
-    if set_capacity(inverter, index, least)[0] != 0 { panic("a cell wasn't worn") }
+fn check_many_polls_of_a_full_pack(port: net.Port) {
+  charger = start_a_greedy_charger(port)
+  if call_for_status(charger, longest_advance).switches is not :connected {
+    panic("the pack stopped charging")
   }
 
-  _ = call(inverter, [0x10, 0xff, 0xff])
-  check_cells(call(inverter, [0x02]))
-
-  for index in 0..cell_count { _ = set_capacity(inverter, index, 100_000) }
-  if set_capacity(inverter, cell_count, 100_000) != [5] { panic("a missing cell was set") }
-  if u32_at(call(inverter, [0x01]), 19) < 50_000 { panic("the current didn't follow") }
-  _ = call(inverter, [0x10, 0xff, 0xff])
-  check_cells(call(inverter, [0x02]))
+  watchers = dial_many(port, 200)
+  for caller in watchers { send(caller, requests.read_cells) }
+  for caller in watchers { check_cells(receive(caller)) }
 }
 
 // If an advance held up other callers, every poll would see a whole number of them.
 fn check_polls_during_long_advances(port: net.Port) {
-  watcher = net.connect("127.0.0.1", port)
-  var rigs = List<net.Conn>()
-  for _ in 0..4 { rigs.push(net.connect("127.0.0.1", port)) }
-  for rig in rigs { send(rig, [0x10, 0xff, 0xff]) }
+  watcher = dial(port)
+  rigs = dial_many(port, 4)
+  for rig in rigs { send(rig, longest_advance) }
 
   var ticks = 0, has_seen_partway = false
-  while ticks < rigs.size * 0xffff {
-    ticks = u64_at(call(watcher, [0x01]), 3)
-    if ticks % 0xffff != 0 { has_seen_partway = true }
+  while ticks < rigs.size * longest_ticks {
+    ticks = read_status(watcher).ticks
+    if ticks % longest_ticks != 0 { has_seen_partway = true }
   }
 
   if not has_seen_partway { panic("an advance held up the polls") }
 }
 
+// The last cell trips the pack after the longest grace, at the end of the longest advance.
+fn check_the_latest_trip(port: net.Port) {
+  fill_the_record(dial(port))
+  inverter = take_control(port)
+  _ = call_for_status(inverter, requests.set_condition(last_cell, milliohms: 400))
+  _ = call_for_status(inverter, requests.set_tolerance(grace: longest_ticks, margin: 65_535))
+  _ = call_for_status(inverter, requests.current(i32.min_value()))
+
+  (weakest_cell, _) = replies.parse_causes(call(inverter, requests.read_causes)).discharge
+  if weakest_cell != last_cell { panic("the wrong cell was blamed") }
+  if call_for_status(inverter, longest_advance).fault != replies.tripped_discharging {
+    panic("the pack didn't trip")
+  }
+
+  trip = read_last_of_a_full_record(dial(port))
+  (_, _, blamed_cell, _) = trip.offence
+  if trip.ticks != connecting_ticks + longest_ticks or blamed_cell != last_cell {
+    panic("the trip's event is wrong")
+  }
+}
+
+// Under a greedy charger, every cell is worn as far as its charge allows, and then made as large as
+// it can be. The longest advance follows each.
+fn check_the_extremes_of_wear(port: net.Port) {
+  charger = start_a_greedy_charger(port)
+  for index, reading in replies.parse_cells(call(charger, requests.read_cells)) {
+    least_mah = u32(reading.charge.ceil_div(3_600_000))
+    if call(charger, requests.set_capacity(u8(index), least_mah - 1)) != replies.out_of_range {
+      panic("a cell was overfilled")
+    }
+
+    _ = call_for_status(charger, requests.set_capacity(u8(index), least_mah))
+  }
+
+  _ = call_for_status(charger, longest_advance)
+  check_cells(call(charger, requests.read_cells))
+
+  for index in 0..cell_count {
+    _ = call_for_status(charger, requests.set_capacity(u8(index), 100_000))
+  }
+
+  if call(charger, requests.set_capacity(last_cell + 1, 100_000)) != replies.out_of_range {
+    panic("a missing cell was set")
+  }
+
+  if read_status(charger).current < 50_000 { panic("the current didn't follow") }
+  _ = call_for_status(charger, longest_advance)
+  check_cells(call(charger, requests.read_cells))
+}
+
+// ## Too many callers
+
 // Sends `request` on a new connection. Returns that connection, or none if the server said that it
 // was full and hung up.
 fn try_join(port: net.Port, request: [u8]) -> net.Conn? {
-  caller = net.connect("127.0.0.1", port)
-  send(caller, request)
-  reply = receive_any(caller)
-  if reply[0] == 0 { return caller }
-  if reply != [2] { panic("refused with code {reply[0]}") }
+  caller = dial(port)
+  reply = call(caller, request)
+  if reply != replies.server_full {
+    _ = replies.parse_status(reply)  // It mustn't be any other refusal.
+    return caller
+  }
+
   if caller.next() is not none { panic("a full server sent more than its refusal") }
   none
 }
 
 // The server has few files, so the callers use them up.
 fn check_a_full_server(port: net.Port) {
-  inverter = net.connect("127.0.0.1", port)
-  _ = call(inverter, [0x03])
-  connected = call(inverter, [0x10, 0x01, 0xf4])
-  if connected[1] != 2 { panic("the pack didn't connect") }
+  inverter = take_control(port)
+  connected = read_status(inverter)
 
   var watchers = List<net.Conn>()
-  while try_join(port, [0x01]) is some(caller) {
+  while try_join(port, requests.read_status) is some(caller) {
     watchers.push(caller)
     if watchers.size >= few_files { panic("nobody was refused") }
   }
@@ -155,14 +150,14 @@ fn check_a_full_server(port: net.Port) {
   // The refused request does nothing, and those who were in first are still served. The wait is
   // longer than the 5 s after which a listener can be set to evict an idle caller.
   _ = tasks.sleep(6s)
-  if try_join(port, [0x04]) is not none { panic("a full server took another caller") }
-  if call(inverter, [0x01]) != connected { panic("a refused caller changed the pack") }
-  for caller in watchers { _ = call(caller, [0x01]) }
+  if try_join(port, requests.disconnect) is not none { panic("a full server took another caller") }
+  if read_status(inverter) != connected { panic("a refused caller changed the pack") }
+  for caller in watchers { _ = read_status(caller) }
 
   // There's room again once they've gone.
   watchers.clear()
   for _ in 0..100 {
-    if try_join(port, [0x01]) is not none { return }
+    if try_join(port, requests.read_status) is not none { return }
     _ = tasks.sleep(100ms)
   }
 
@@ -171,22 +166,25 @@ fn check_a_full_server(port: net.Port) {
 
 // The server has few files, and callers who stop partway through a first request use them up.
 fn check_a_server_full_of_stalled_callers(port: net.Port) {
-  inverter = net.connect("127.0.0.1", port)
-  _ = call(inverter, [0x03])
-  if call(inverter, [0x10, 0x01, 0x2c])[1] != 2 { panic("the pack didn't connect") }
+  inverter = take_control(port)
+  frame = requests.framed(requests.current(0))
 
   var stalled = List<net.Conn>()
   for _ in 0..few_files {
-    caller = net.connect("127.0.0.1", port)
-    _ = Net.write(caller, [0, 5, 0x05])  // The last ones find it full, and may be reset.
+    caller = dial(port)
+    _ = Net.write(caller, frame[..3])  // The last ones find it full, and may be reset.
     stalled.push(caller)
   }
 
   _ = tasks.sleep(6s)
-  if call(net.connect("127.0.0.1", port), [0x04])[1] != 0 { panic("the switches stayed closed") }
+  if call_for_status(dial(port), requests.disconnect).switches is not :open {
+    panic("the switches stayed closed")
+  }
 
-  events = call(inverter, concat([[0x08], u64(0).be_bytes()]))
-  if events.last_items(event_size)[16] != 3 { panic("the disconnect wasn't recorded") }
+  if read_record(inverter).last()?.kind != replies.disconnected {
+    panic("the disconnect wasn't recorded")
+  }
+
   stalled.clear()
 }
 
@@ -194,26 +192,26 @@ fn check_a_server_full_of_stalled_callers(port: net.Port) {
 // session hold as many replies as it ever does. A full record still has to take the controller's
 // leaving.
 fn check_callers_who_fall_behind(port: net.Port) {
-  inverter = net.connect("127.0.0.1", port)
-  tester = net.connect("127.0.0.1", port)
+  inverter = dial(port)
+  tester = dial(port)
   fill_the_record(tester)
-  _ = call(inverter, [0x03])
+  _ = call_for_status(inverter, requests.connect)
 
-  polls = 1_000
+  polls = List.filled(1_000, requests.read_cells)
   var watchers = List<net.Conn>()
-  while try_join(port, [0x01]) is some(caller) { watchers.push(caller) }
-  for caller in watchers {
-    caller.add(concat(List.filled(polls, concat([[0, 1, 0x02]]))))
-  }
+  while try_join(port, requests.read_status) is some(caller) { watchers.push(caller) }
+  for caller in watchers { caller.add(requests.framed_together(polls)) }
 
   _ = tasks.sleep(3s)
 
   Net.shutdown(inverter)
   if inverter.next() is not none { panic("the controller got a reply too many") }
-  if read_a_full_record(tester)[999][16] != 4 { panic("the controller's leaving was lost") }
+  if read_last_of_a_full_record(tester).kind != replies.controller_left {
+    panic("the controller's leaving was lost")
+  }
 
   for caller in watchers {
-    var owed = polls * (2 + status_size + 1 + cell_count * reading_size)
+    var owed = polls.size * replies.cells_frame_size(cell_count)
     while owed > 0 {
       bytes = (caller.next() catch _ { none }) else panic("a caller who was served was dropped")
       owed -= bytes.size
@@ -222,13 +220,15 @@ fn check_callers_who_fall_behind(port: net.Port) {
 }
 
 fn main() {
-  with_server(1_000, [], check_many_polls_of_a_full_pack)
-  with_server(0, [], check_polls_during_long_advances)
-  with_server(0, [], check_the_latest_trip)
-  with_server(0, [], check_the_extremes_of_wear)
+  with_server(check_many_polls_of_a_full_pack, speed: 1_000)
+  with_server(check_polls_during_long_advances)
+  with_server(check_the_latest_trip)
+  with_server(check_the_extremes_of_wear)
+
   file_limit = exec.ResourceLimit { resource: :files, soft: few_files, hard: few_files }
-  with_server(0, [file_limit], check_a_full_server)
-  with_server(0, [file_limit], check_a_server_full_of_stalled_callers)
+  with_server(check_a_full_server, limits: [file_limit])
+  with_server(check_a_server_full_of_stalled_callers, limits: [file_limit])
+
   little_memory = exec.EnvVar { name: "STET_MEMORY", value: "16M" }
-  with_server(0, [], check_callers_who_fall_behind, variables: [little_memory])
+  with_server(check_callers_who_fall_behind, variables: [little_memory])
 }
