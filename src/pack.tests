@@ -84,6 +84,17 @@ test "the capacitor drains while the switches are open, and has to be filled aga
   expect battery.switches is :connected(_)
 }
 
+test "a capacitor that was left above the string has to fall before the switch closes" {
+  var battery = connected_pack([healthy_cell(20_000, 15, 50), healthy_cell(20_000, 15, 50)])
+  battery.request_current(20_000)
+  battery.disconnect()
+  battery.connect()
+  battery.run(200ms)
+  expect battery.switches is :precharging(_) and battery.current() == 0
+  battery.run(200ms)
+  expect battery.switches == :connected(0)
+}
+
 test "one empty cell stops the precharge before anything flows" {
   var battery = Pack([healthy_cell(20_000, 5, 90), healthy_cell(20_000, 5, 0)])
   battery.connect()
@@ -155,17 +166,6 @@ test "a pack that was run flat can still connect to be charged" {
   battery.run(3s)
   expect battery.switches == :connected(0)
   expect battery.discharge_limit() == 0 and battery.charge_limit() == 1_000
-}
-
-test "a capacitor that was left above the string has to fall before the switch closes" {
-  var battery = connected_pack([healthy_cell(20_000, 15, 50), healthy_cell(20_000, 15, 50)])
-  battery.request_current(20_000)
-  battery.disconnect()
-  battery.connect()
-  battery.run(200ms)
-  expect battery.switches is :precharging(_) and battery.current() == 0
-  battery.run(200ms)
-  expect battery.switches == :connected(0)
 }
 
 test "of the cells that share the lowest limit, the first is named" {
@@ -308,7 +308,7 @@ test "a fault during a precharge leaves the capacitor as far as it had filled" {
   expect battery.bus_voltage() == filled - filled.ceil_div(500)  // It has drained for one tick.
 }
 
-test "a cell that heats itself is derated, and doesn't trip the pack" {
+test "a cell that heats itself is derated before it reaches a temperature fault" {
   var battery = connected_pack([healthy_cell(100_000, 10, 95)])
   battery.set_tolerance(never_trip)
   battery.request_current(-200_000)

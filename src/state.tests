@@ -1,6 +1,7 @@
 // Random sessions, watched by an auditor who sees only what the pack shows and keeps separate
 // books.
-import ./cell { CapacityMah, Cell, Condition, Percent }
+import ./cell { CapacityMah, Condition, Percent }
+import ./helpers { healthy_cell }
 import ./units { Milliohms }
 
 type Who = Int where 0 <= it <= 1
@@ -26,11 +27,7 @@ type Steps = List<Step> where it.size <= 30
 type Audit { state: State, charges: List<Int>, capacities: List<CapacityMah> }
 
 fn Audit.new(plans: Plans) -> Audit {
-  cells = plans.map(plan => {
-    condition = Condition { resistance: plan.resistance, ambient_celsius: 25, leak_milliamps: 0 }
-    Cell(plan.capacity_mah, condition, plan.percent)
-  })
-
+  cells = plans.map(plan => healthy_cell(plan.capacity_mah, plan.resistance, plan.percent))
   Audit {
     state: State { battery: Pack(cells) },
     charges: plans.map(plan => plan.capacity_mah * 36_000 * plan.percent),
