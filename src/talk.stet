@@ -14,52 +14,61 @@ pub const options: listener.Options = listener.Options {
   memory_per_connection: 256 << 10,  // A session may hold 64 KB each of requests and replies.
   queues_new_callers: false,         // A newcomer may have come to open the switches.
   evict_when_full: :any_idle,        // This only lasts until a caller's first request has arrived.
-  http: true,                        // The listener's test for strays would catch valid requests.
   limits: tasks.Limits { cpu: :per_slice(10s), memory: 1 << 20 },
+
+  // We serve no HTTP. This turns off the listener's own check for stray HTTP, TLS and STUN, which
+  // would also catch some valid requests. `check_not_stray` does that job in its place.
+  http: true,
 }
 
 // The cleanup runs however the connection ends.
-unique type Session { caller: CallerId, is_new: Bool = true } cleanup leave(caller)
+unique type Session { caller: CallerId } cleanup leave(caller)
 
 fn leave(caller: CallerId) {
   shared_state.change(Shared, (shared, _) => shared.leave(caller))
 }
 
 pub fn handle_connection(edit connection: listener.Connection) {
-  var session = Session { caller: shared_state.change(Shared, (shared, _) => shared.join()) }
+  session = Session { caller: shared_state.change(Shared, (shared, _) => shared.join()) }
+  var frame = read_frame(edit connection)
+
+  // This comes before any refusal, since a stray's first two bytes often read as too large a size.
+  check_not_stray(connection, frame)
+
+  // The caller's place is now its own, however slowly its later requests arrive.
+  connection.evict_when_full = :never
+
   loop {
-    connection.mark_idle()  // A shutdown doesn't wait for a connection that is between requests.
-    reply = {
-      request = read_request(edit connection, edit session)
-      answer(edit connection, session.caller, request)
+    {
+      reply = answer(edit connection, session.caller, frame.request())
+      connection.send(reply)
     } catch Refusal(refusal) {
       connection.send(protocol.refusal_frame(refusal))
 
       // The caller may be speaking some other protocol.
       if refusal is :malformed { return }
-      continue
     }
 
-    connection.send(reply)
+    frame = read_frame(edit connection)
   }
 }
 
-fn read_request(edit connection: listener.Connection, edit session: Session) -> Request {
+// The body is none if the size is more than any request has. It may never come, so it isn't read.
+type Frame { size: u16, body: List<u8>? }
+
+fn read_frame(edit connection: listener.Connection) -> Frame {
+  connection.mark_idle()  // A shutdown doesn't wait for a connection that is between requests.
   size = connection.read_exact(2).be16(0) else panic("two bytes were read")
-  is_oversized = size > protocol.max_request_size
-  body = if is_oversized { List<u8>() } else { connection.read_exact(size) }
+  if size > protocol.max_request_size { return Frame { size, body: none } }
+  Frame { size, body: connection.read_exact(size) }
+}
 
-  if session.is_new {
-    opening = concat([size.be_bytes(), body, connection.buffered()])
-    if is_stray(opening) { fail listener.EndReason.closed }
+fn Frame.request(self) -> Request { protocol.parse_request(@body else fail Refusal.malformed) }
 
-    // The caller's place is now its own, however slowly its later requests arrive.
-    connection.evict_when_full = :never
-    session.is_new = false
-  }
-
-  if is_oversized { fail Refusal.malformed }
-  protocol.parse_request(body)
+// Ends the connection with no reply if all that has arrived so far looks like another protocol.
+fn check_not_stray(connection: listener.Connection, first: Frame) {
+  opening = concat([first.size.be_bytes(), first.body else [], connection.buffered()])
+  if is_stray(opening) { fail listener.EndReason.closed }
 }
 
 fn answer(edit connection: listener.Connection, caller: CallerId, request: Request) -> List<u8> {
