@@ -42,12 +42,15 @@ pub fn parse_request(body: [u8]) -> Request fails Refusal {
   claim if succeeds { asks_for(body, result) }
 
   var fields = cursor.new(body)
-  request = read_request(edit fields) catch cursor.Error(_) { fail Refusal.malformed }
+  request = read_fields(edit fields) catch cursor.Error(_) { fail Refusal.malformed }
+
+  // A wrong size outranks a bad value, since a malformed frame has to close the connection.
   if not fields.is_at_end() { fail Refusal.malformed }
-  request
+  request else fail Refusal.out_of_range
 }
 
-fn read_request(edit fields: cursor.Cursor) -> Request {
+// Reads every field that the opcode calls for, and then returns none if a value is out of range.
+fn read_fields(edit fields: cursor.Cursor) -> Request? {
   match fields.u8() {
     0x01 => :read_status
     0x02 => :read_cells
@@ -58,32 +61,19 @@ fn read_request(edit fields: cursor.Cursor) -> Request {
     0x07 => :read_causes
     0x08 => :read_events(fields.be64())
     0x10 => :advance(fields.be16())
-    0x11 => :change(:set_condition(fields.u8(), read_condition(edit fields)))
+    0x11 => :change(:set_condition(fields.u8(), try read_condition(edit fields)))
     0x12 => :change(:set_bus_leak(fields.be16()))
     0x13 => :change(:set_tolerance(Tolerance { grace: fields.be16(), margin: fields.be16() }))
-    0x14 => :change(:set_capacity(fields.u8(), read_capacity(edit fields)))
+    0x14 => :change(:set_capacity(fields.u8(), try CapacityMah.of(fields.be32())))
     else => fail Refusal.malformed
   }
 }
 
-fn read_condition(edit fields: cursor.Cursor) -> Condition {
+fn read_condition(edit fields: cursor.Cursor) -> Condition? {
   resistance = fields.be16()
   ambient_celsius = i8.wrap(fields.u8())
   leak_milliamps = fields.be16()
-
-  // Check the frame's size first, since a malformed one has to close the connection.
-  if not fields.is_at_end() { fail Refusal.malformed }
-  Condition {
-    resistance: Milliohms.of(resistance) else fail Refusal.out_of_range,
-    ambient_celsius,
-    leak_milliamps,
-  }
-}
-
-fn read_capacity(edit fields: cursor.Cursor) -> CapacityMah {
-  capacity_mah = fields.be32()
-  if not fields.is_at_end() { fail Refusal.malformed }  // As above, the size comes first.
-  CapacityMah.of(capacity_mah) else fail Refusal.out_of_range
+  Condition { resistance: try Milliohms.of(resistance), ambient_celsius, leak_milliamps }
 }
 
 pub fn refusal_frame(refusal: Refusal) -> List<u8> { frame([refusal.code]) }

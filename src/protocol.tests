@@ -1,3 +1,5 @@
+import /test/requests
+
 table body_size(opcode: u8) -> Int? {
   0x01..=0x04  => 1
   0x06 or 0x07 => 1
@@ -22,6 +24,13 @@ test "a request is well formed exactly when it has the size for its opcode" {
       }
     }
   }
+}
+
+test "a wrong size outranks a bad value" {
+  body = each(requests.set_condition(0, milliohms: 0), requests.set_capacity(0, 999))
+  expect parse_request(body) fails :out_of_range
+  expect parse_request(body + [0]) fails :malformed
+  expect parse_request(body[..body.size - 1]) fails :malformed
 }
 
 test "a current keeps its sign" (milliamps: i32) {
