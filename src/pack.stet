@@ -1,6 +1,7 @@
 // A string of cells in series, the switches that join it to the inverter, and the inverter's
 // capacitor. Time passes only in `tick`.
-import ./cell { CapacityMah, Cell, Condition, Direction, Reason }
+import ./cell { CapacityMah, Cell, Condition, Direction }
+import ./faults { Cause, Fault, Offence }
 import ./record { Event, Kind, Record }
 import ./trip { Monitor, Tolerance }
 import ./units { Microcoulombs, Microvolts, Milliamps }
@@ -19,21 +20,8 @@ const max_gap_per_cell = 20_000  // in microvolts
 pub type CellCount = Int where 1 <= it <= max_cells
 pub type Cells = List<Cell> where 1 <= it.size <= max_cells
 
-// Why the pack opened its switches by itself.
-pub type Fault =
-  | precharge_timeout
-  | weak_cell
-  | temperature
-  | tripped(direction: Direction, at_tick: Size)
-
 // The main switch is closed only in `connected`.
 pub type Switches = open(fault: Fault?) | precharging(ticks: Size) | connected(requested: i32)
-
-// Which cell sets one of the pack's limits, and why.
-pub data Cause { index: u8, reason: Reason }
-
-// A request that was too far over its limit as a tick began.
-pub data Offence { requested: i32, limit: u32, cause: Cause }
 
 pub type Pack {
   pub readonly cells: Cells,

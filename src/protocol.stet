@@ -1,7 +1,8 @@
 // The bytes on the wire, which README.md lays out. Every number is big-endian.
 import cursor
 import ./cell { CapacityMah, Cell, Condition, Reason }
-import ./pack { Cause, Fault, Offence, Pack, Switches }
+import ./faults { Cause, Fault, Offence }
+import ./pack { Pack, Switches }
 import ./record { Event, Kind }
 import ./trip { Tolerance }
 import ./units { Milliohms }

@@ -1,5 +1,5 @@
 // The pack's record of what has happened to it. Events are numbered from 1, by their order.
-import ./pack { Fault, Offence }
+import ./faults { Fault, Offence }
 
 const max_kept = 1_000
 const max_page_size = 100
