@@ -6,16 +6,11 @@ import ./record { Event, Kind, Record }
 import ./trip { Monitor, Tolerance }
 import ./units { Microcoulombs, Microvolts, Milliamps }
 
+part pack/limits, pack/balancing, pack/precharge
+
 const max_cells = 255  // The protocol numbers the cells with one byte.
 
-const precharge_resistance = 50_000  // in milliohms
-const capacitance_millifarads = 10
-const drain_ticks = 5_000 / units.tick_ms  // The time constant of the inverter's drain.
-const max_precharge_ticks = 5_000 / units.tick_ms
 const latch_ticks = 1_000  // How long a trip lasts before it can be reset.
-
-// The gap that's allowed grows with the string's resistance, so the inrush doesn't.
-const max_gap_per_cell = 20_000  // in microvolts
 
 pub type CellCount = Int where 1 <= it <= max_cells
 pub type Cells = List<Cell> where 1 <= it.size <= max_cells
@@ -284,74 +279,6 @@ pub fn Pack.requested_current(self) -> i32 {
   if @switches is :connected(requested) { requested } else { 0 }
 }
 
-// ## Limits
-
-pub fn Pack.charge_limit(self) -> Milliamps {
-  // **Charging.** The limit suits every cell, and it's the limit of one of them.
-  claim result >= 0 and every one in @cells { result <= one.charge_limit() }
-  claim if @switches is :connected(_) {
-    any one in @cells { result == one.charge_limit() }
-  } else {
-    result == 0
-  }
-
-  // Firmware can trust it. At that current no cell is over 4.2 V, or filling in under an hour.
-  claim every one in @cells {
-    one.voltage(result) <= 4_200_000 and result <= one.capacity_mah
-  }
-
-  // One full cell stops all charging, however empty the others are.
-  claim every one in @cells { one.charge < one.capacity() or result == 0 }
-
-  if @switches is :connected(_) { lowest(@cells, one => one.charge_limit()) } else { 0 }
-}
-
-pub fn Pack.discharge_limit(self) -> Milliamps {
-  // **Discharging.** The limit suits every cell, and it's the limit of one of them.
-  claim result >= 0 and every one in @cells { result <= one.discharge_limit() }
-  claim if @switches is :connected(_) {
-    any one in @cells { result == one.discharge_limit() }
-  } else {
-    result == 0
-  }
-
-  // Firmware can trust it. It pulls no cell under 3 V, and empties none in under half an hour.
-  claim every one in @cells {
-    result == 0 or (one.voltage(-result) >= 3_000_000 and result <= 2 * one.capacity_mah)
-  }
-
-  if @switches is :connected(_) { lowest(@cells, one => one.discharge_limit()) } else { 0 }
-}
-
-pub fn Pack.cause_of_limit(self, direction: Direction) -> Cause? {
-  claim never panics
-  claim (result is not none) == (@switches is :connected(_))
-
-  // It's the lowest-numbered cell whose own limit is the pack's.
-  claim if result is some(cause) {
-    cause.index < @cells.size
-      and cause.reason == @cells[cause.index].reason_for_limit(direction)
-      and @is_limited_by(@cells[cause.index], direction)
-      and every earlier in 0..Int(cause.index) { not @is_limited_by(@cells[earlier], direction) }
-  }
-
-  if @switches is not :connected(_) { return none }
-  index =
-    @cells.find_min_by(one => one.limit(direction)) else panic("a string has at least one cell")
-  Cause { index: u8(index), reason: @cells[index].reason_for_limit(direction) }
-}
-
-spec fn Pack.is_limited_by(self, one: Cell, direction: Direction) -> Bool {
-  match direction {
-    :charging => one.charge_limit() == @charge_limit()
-    :discharging => one.discharge_limit() == @discharge_limit()
-  }
-}
-
-fn lowest(cells: Cells, measure: fn(Cell) -> Int) -> Int {
-  cells.map(one => measure(one)).min() else panic("a string has at least one cell")
-}
-
 // ## The trip
 
 // Whether a tick that began now would offend.
@@ -396,40 +323,6 @@ fn direction_of(requested: i32) -> Direction {
 }
 
 pub fn Pack.set_tolerance(edit self, tolerance: Tolerance) { @monitor.set_tolerance(tolerance) }
-
-// ## Balancing
-
-// Whether each cell's bleed resistor is on. Nothing is bled while the string gives current, since
-// that charge is wanted.
-pub fn Pack.bleeding(self) -> List<Bool> {
-  claim result.size == @cells.size
-
-  // **Balancing.** A cell is bled only if it's at least 80% full, and fuller than another by more
-  // than half a percent. So the emptiest cell is never bled.
-  claim every index, one in @cells {
-    not result[index]
-      or (one.fullness() >= 800_000
-        and any other in @cells { other.fullness() + 5_000 < one.fullness() })
-  }
-
-  claim @current() >= 0 or not result.has(true)
-
-  // A cell that's freezing or hot isn't bled.
-  claim every index, one in @cells { not result[index] or 0 < one.temperature() < 50_000_000 }
-
-  // Nothing else stops a cell from being bled.
-  claim every index, one in @cells {
-    result[index]
-      or @current() < 0
-      or one.fullness() < 800_000
-      or not (0 < one.temperature() < 50_000_000)
-      or every other in @cells { one.fullness() <= other.fullness() + 5_000 }
-  }
-
-  is_discharging = @current() < 0
-  emptiest = lowest(@cells, one => one.fullness())
-  @cells.map(one => not is_discharging and one.should_bleed(emptiest))
-}
 
 // ## Requests
 
@@ -623,71 +516,4 @@ pub fn tick_in_the_first_millennium(edit battery: Pack) {
   claim never panics except [record.out_of_numbers]
 
   battery.tick()
-}
-
-// ## Precharge
-
-// What Ohm's law lets through the 50 Ω resistor and the cells, rounded up to a milliamp.
-spec fn resistor_current(cells: [Cell], capacitor_voltage: Int) -> Int {
-  gap = cells.sum(one => one.resting_voltage()) - capacitor_voltage
-  max(gap, 0).ceil_div(50_000 + cells.sum(one => Int(one.condition.resistance)))
-}
-
-spec fn can_supply_precharge(cells: [Cell], capacitor_voltage: Int) -> Bool {
-  every one in cells {
-    resistor_current(cells, capacitor_voltage) <= one.precharge_limit()
-  }
-}
-
-// How far the capacitor is below the string. It uses the resting voltage, since a failing cell's
-// sag would make the gap look smaller than it is.
-fn voltage_gap(cells: Cells, capacitor_voltage: Microvolts) -> Microvolts {
-  cells.sum(one => one.resting_voltage()) - capacitor_voltage
-}
-
-// The current that the resistor lets out of the string, or none if some cell can't supply it. A
-// diode stops it from flowing the other way.
-fn precharge_current(cells: Cells, capacitor_voltage: Microvolts) -> Milliamps? {
-  claim (result is not none) == can_supply_precharge(cells, capacitor_voltage)
-
-  resistance = precharge_resistance + cells.sum(one => Int(one.condition.resistance))
-  current = max(voltage_gap(cells, capacitor_voltage), 0).ceil_div(resistance)
-  if cells.all(one => current <= one.precharge_limit()) { current } else { none }
-}
-
-fn after_precharging(cells: Cells, capacitor_voltage: Microvolts, ticks: Size) -> Switches {
-  proved require capacitor_voltage >= 0
-
-  claim never panics
-
-  // The main switch closes as soon as its sides are close. Otherwise the precharge goes on, until
-  // a cell can't supply it or it has taken 5 s.
-  claim {
-    spec gap = cells.sum(one => one.resting_voltage()) - capacitor_voltage
-    if gap.abs() <= 20_000 * cells.size {
-      result == :connected(0)
-    } else if not can_supply_precharge(cells, capacitor_voltage) {
-      result == :open(:weak_cell)
-    } else {
-      result == if ticks < 500 { :precharging(ticks) } else { :open(:precharge_timeout) }
-    }
-  }
-
-  if voltage_gap(cells, capacitor_voltage).abs() <= max_gap_per_cell * cells.size {
-    :connected(0)
-  } else if precharge_current(cells, capacitor_voltage) is none {
-    :open(:weak_cell)
-  } else if ticks >= max_precharge_ticks {
-    :open(:precharge_timeout)
-  } else {
-    :precharging(ticks)
-  }
-}
-
-// The capacitor's voltage after a tick in which the resistor passed it `supplied`. The inverter
-// drains it whenever the pack isn't feeding it, and a leak stops once it's empty.
-fn next_capacitor_voltage(voltage: Microvolts, supplied: Milliamps, leak: Milliamps) -> Microvolts {
-  drop = if supplied == 0 { voltage.ceil_div(drain_ticks) } else { 0 }
-  rise = (supplied - leak) * units.tick_ms * 1_000 / capacitance_millifarads
-  max(voltage - drop + rise, 0)
 }
