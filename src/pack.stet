@@ -3,14 +3,11 @@
 import ./cell { CapacityMah, Cell, Condition, Direction }
 import ./faults { Cause, Fault, Offence }
 import ./record { Event, Kind, Record }
-import ./trip { Monitor, Tolerance }
 import ./units { Microcoulombs, Microvolts, Milliamps }
 
-part pack/limits, pack/balancing, pack/precharge
+part pack/limits, pack/balancing, pack/precharge, pack/trip
 
 const max_cells = 255  // The protocol numbers the cells with one byte.
-
-const latch_ticks = 1_000  // How long a trip lasts before it can be reset.
 
 pub type CellCount = Int where 1 <= it <= max_cells
 pub type Cells = List<Cell> where 1 <= it.size <= max_cells
@@ -269,60 +266,9 @@ pub fn Pack.fault(self) -> Fault? {
   if @switches is :open(fault) { fault } else { none }
 }
 
-pub fn Pack.is_tripped(self) -> Bool {
-  claim result == (@switches is :open(some(:tripped(_, _))))
-
-  @fault() is some(:tripped(_, _))
-}
-
 pub fn Pack.requested_current(self) -> i32 {
   if @switches is :connected(requested) { requested } else { 0 }
 }
-
-// ## The trip
-
-// Whether a tick that began now would offend.
-pub spec fn Pack.is_offending(self) -> Bool {
-  @switches is :connected(requested)
-    and (requested > @charge_limit() + @monitor.tolerance.margin
-      or -Int(requested) > @discharge_limit() + @monitor.tolerance.margin)
-}
-
-// The count after a tick that began now, before any opening of the switches zeroes it.
-spec fn Pack.next_count(self) -> Int {
-  step = if @is_offending() { 1 } else { -1 }
-  if @monitor.tolerance.grace == 0 { 0 } else { max(Int(@monitor.count) + step, 0) }
-}
-
-spec fn Pack.is_about_to_trip(self) -> Bool { 0 < @monitor.tolerance.grace <= @next_count() }
-
-// The offence of a tick that began now, if any. The current is held to the limit, so the cells are
-// only searched once it's known that there is one.
-fn Pack.offence(self, current: Milliamps) -> Offence? {
-  proved require current == @current()
-
-  claim never panics
-  claim (result is not none) == @is_offending()
-  claim if result is some(offence) {
-    offence.requested == @requested_current()
-      and if offence.requested > 0 {
-        offence.limit == @charge_limit() and offence.cause == @cause_of_limit(:charging)
-      } else {
-        offence.limit == @discharge_limit() and offence.cause == @cause_of_limit(:discharging)
-      }
-  }
-
-  :connected(requested) = @switches else return none
-  if (requested - current).abs() <= @monitor.tolerance.margin { return none }
-  cause = @cause_of_limit(direction_of(requested)) else panic("the pack is connected")
-  Offence { requested, limit: u32(current.abs()), cause }
-}
-
-fn direction_of(requested: i32) -> Direction {
-  if requested > 0 { :charging } else { :discharging }
-}
-
-pub fn Pack.set_tolerance(edit self, tolerance: Tolerance) { @monitor.set_tolerance(tolerance) }
 
 // ## Requests
 
@@ -355,21 +301,6 @@ pub fn Pack.lose_controller(edit self) {
   require @switches is not :open(_)
 
   @open(:controller_left)
-}
-
-// Whether a trip is on show, and is too recent to be reset.
-pub fn Pack.is_too_soon_to_reset(self) -> Bool {
-  @fault() is some(:tripped(_, at_tick)) and @ticks - at_tick < latch_ticks
-}
-
-// Clears a trip, and no other fault.
-pub fn Pack.reset(edit self) {
-  require not @is_too_soon_to_reset()
-
-  if @is_tripped() {
-    @switches = :open(none)
-    @record.add(@ticks, :trip_reset)
-  }
 }
 
 fn Pack.open(edit self, why: Kind) {

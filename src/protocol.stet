@@ -2,9 +2,8 @@
 import cursor
 import ./cell { CapacityMah, Cell, Condition, Reason }
 import ./faults { Cause, Fault, Offence }
-import ./pack { Pack, Switches }
+import ./pack { Pack, Switches, Tolerance }
 import ./record { Event, Kind }
-import ./trip { Tolerance }
 import ./units { Milliohms }
 
 pub const max_request_size = 16

@@ -2,10 +2,10 @@
 // limits, the precharge and the temperature from what the pack shows, and works out the rest.
 import cursor
 import shared_state
-import ./cell { CapacityMah, Condition }
-import ./factory
-import ./protocol { Command }
-import ./state { CallerId, State }
+import ../cell { CapacityMah, Condition }
+import ../factory
+import ../protocol { Command }
+import ../state { CallerId, State }
 
 type Grace = u16 where it <= 40
 type Ticks = Int where 0 <= it <= 500
