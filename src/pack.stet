@@ -1,11 +1,12 @@
 // A string of cells in series, the switches that join it to the inverter, and the inverter's
-// capacitor. Time passes only in `tick`.
+// capacitor. This file has the pack's state, the rules that it always keeps, its readings and its
+// switches. Each other subject has a part in pack/.
 import ./cell { CapacityMah, Cell, Condition, Direction }
 import ./faults { Cause, Fault, Offence }
 import ./record { Event, Kind, Record }
 import ./units { Microcoulombs, Microvolts, Milliamps }
 
-part pack/limits, pack/balancing, pack/precharge, pack/trip
+part pack/tick, pack/precharge, pack/limits, pack/trip, pack/balancing, pack/events
 
 const max_cells = 255  // The protocol numbers the cells with one byte.
 
@@ -146,50 +147,6 @@ pub spec fn Pack.has_no_new_request_since(self, before: Pack) -> Bool {
     :precharging(_) => before.switches is :precharging(_)
     :connected(requested) =>
       @switches == before.switches or (requested == 0 and before.switches is :precharging(_))
-  }
-}
-
-spec fn is_same_position(one: Switches, other: Switches) -> Bool {
-  one == other or (one is :connected(_) and other is :connected(_))
-}
-
-spec fn is_accounted_for(switches: Switches, history: [Event]) -> Bool {
-  latest = history.last() else return switches == :open(none)
-  match latest.kind {
-    :precharge_began => switches is :precharging(_)
-    :switch_closed | :offence_began(_) | :offence_ended => switches is :connected(_)
-    :disconnected | :controller_left | :trip_reset => switches == :open(none)
-    :faulted(fault, _) => switches == :open(fault)
-  }
-}
-
-// Whether the record has gained just this event, at the present tick, or for none has gained
-// nothing.
-pub spec fn Pack.has_recorded(self, kind: Kind?, since: Pack) -> Bool {
-  @record.history == since.record.history + @as_events(kind)
-}
-
-spec fn Pack.as_events(self, happened: Kind?) -> [Event] {
-  if happened is some(kind) { [Event { ticks: @ticks, kind }] } else { [] }
-}
-
-// The event for an offence that a tick would begin or end.
-spec fn Pack.offence_event(self, offence: Offence?) -> Kind? {
-  match (offence, @monitor.last_tick_offended, @switches) {
-    (some(begun), false, _) => :offence_began(begun)
-    (none, true, :connected(_)) => :offence_ended
-    else => none
-  }
-}
-
-// The event for what a tick did to the switches.
-spec fn switching_event(before: Switches, after: Switches, offence: Offence?) -> Kind? {
-  match (before, after) {
-    (:open(_), _) => none
-    (_, :open(some(fault))) if fault is :tripped(_, _) => :faulted(fault, offence)
-    (_, :open(some(fault))) => :faulted(fault, none)
-    (:precharging(_), :connected(_)) => :switch_closed
-    else => none
   }
 }
 
@@ -335,116 +292,3 @@ pub fn Pack.set_capacity(edit self, index: Size, capacity_mah: CapacityMah) {
 }
 
 pub fn Pack.set_bus_leak(edit self, milliamps: u16) { @bus_leak_milliamps = milliamps }
-
-// ## Time
-
-pub fn Pack.tick(edit self) {
-  // The totals follow the current that was on show.
-  claim @charged == old @charged + max(old @current(), 0) * units.tick_ms
-  claim @discharged == old @discharged + max(-(old @current()), 0) * units.tick_ms
-
-  // So does each cell. Just those that were shown as bleeding are bled, and each leaks as it was
-  // told to.
-  claim @ticks == old @ticks + 1 and @cells.size == old @cells.size
-  claim every index, one in @cells {
-    one.is_a_tick_after((old @cells)[index], old @current(), (old @bleeding())[index])
-  }
-
-  // **Faults.** The count's reaching the grace opens the switches, or failing that a cell at or
-  // beyond -20 or 60 °C does. Nothing else here opens the main switch. Open switches stay as they
-  // are, with their fault on show.
-  claim if old @switches is :open(_) {
-    @switches == old @switches
-  } else if old @is_about_to_trip() {
-    @switches is :open(some(:tripped(direction, at_tick)))
-      and at_tick == @ticks
-      and (direction is :charging) == (old @requested_current() > 0)
-  } else if any one in @cells { not (-20_000_000 < one.temperature() < 60_000_000) } {
-    @switches == :open(:temperature)
-  } else if old @switches is :precharging(ticks) {
-    @switches == after_precharging(@cells, @capacitor_voltage, ticks + 1)
-  } else {
-    @switches == old @switches
-  }
-
-  claim if @switches is :connected(_) { @monitor.count == old @next_count() }
-
-  // Firmware that's getting all that it asked for is never tripped, whatever it did before.
-  claim if old @switches is :connected(requested) and requested == old @current() {
-    not @is_tripped()
-  }
-
-  // It records the start or end of an offence, then any change of the switches, and nothing else.
-  claim @monitor.last_tick_offended == old @is_offending()
-  claim {
-    spec offended = old @offence(@current())
-    @record.history
-      == old @record.history
-        + @as_events((old self).offence_event(offended))
-        + @as_events(switching_event(old @switches, @switches, offended))
-  }
-
-  // Until the main switch closes, each milliamp that's supplied adds a millivolt to the capacitor,
-  // and each that leaks takes one away. With no supply, the inverter also drains a 500th of it.
-  claim if old @switches is not :connected(_) {
-    spec drained = if old @current() == 0 { (old @capacitor_voltage).ceil_div(500) } else { 0 }
-    spec gained = (-(old @current()) - @bus_leak_milliamps) * 1_000
-    @capacitor_voltage == max(old @capacitor_voltage + gained - drained, 0)
-  }
-
-  // A fault that opens the main switch leaves the capacitor at the pack's voltage. A trip breaks a
-  // current, so for that it's the voltage that would be on show if the switch had stayed closed.
-  claim if old @is_about_to_trip() {
-    @bus_voltage() == voltage_under_load(@cells, old @requested_current())
-  } else if old @switches is :connected(_) {
-    @bus_voltage() == @voltage()
-  }
-
-  current = @current()
-  bleeding = @bleeding()
-  offence = @offence(current)
-  flow = current * units.tick_ms
-
-  // These steps show that the capacitor's sums and each cell's totals can't overflow.
-  spec charged = @charged
-  prove -200_000 <= current <= 200_000
-  for index, edit one in @cells {
-    prove one.bled + one.leaked <= one.initial_charge + charged
-    one.tick(current, bleeding[index])
-  }
-
-  if flow > 0 { @charged += flow } else { @discharged -= flow }
-  @ticks += 1
-
-  if @switches is not :connected(_) {
-    @capacitor_voltage = next_capacitor_voltage(@capacitor_voltage, -current, @bus_leak_milliamps)
-  }
-
-  if offence is some(begun) {
-    if not @monitor.last_tick_offended { @record.add(@ticks, :offence_began(begun)) }
-  } else if @monitor.last_tick_offended and @switches is :connected(_) {
-    @record.add(@ticks, :offence_ended)
-  }
-
-  has_tripped = @monitor.count_tick(offence is not none)
-  prove has_tripped == old @is_about_to_trip()
-  if has_tripped and offence is some(last) {
-    @open(:faulted(:tripped(direction_of(last.requested), @ticks), last))
-  } else if @switches is not :open(_) and @cells.any(one => one.is_too_hot_or_cold()) {
-    @open(:faulted(:temperature, none))
-  } else if @switches is :precharging(ticks) {
-    @switches = after_precharging(@cells, @capacitor_voltage, ticks + 1)
-    if @switches is :connected(_) { @record.add(@ticks, :switch_closed) }
-    if @switches is :open(some(fault)) { @record.add(@ticks, :faulted(fault, none)) }
-  }
-}
-
-// Nothing calls this. It's here to prove that no tick panics in the first thousand years of
-// simulated time. The totals only grow, so a limit is needed.
-pub fn tick_in_the_first_millennium(edit battery: Pack) {
-  require battery.ticks * units.tick_ms <= 1_000 * 366 * 86_400_000
-
-  claim never panics except [record.out_of_numbers]
-
-  battery.tick()
-}
