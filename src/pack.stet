@@ -36,7 +36,7 @@ pub type Pack {
   claim every one in @cells { one.accounted_charge() == @charged - @discharged }
 
   // Only time moves charge, so no request can shift any between the columns of the books.
-  claim every method except [tick] { @has_same_books_as(old self) }
+  claim every method except [tick, move_charge] { @has_same_books_as(old self) }
 
   // A cell's capacity lasts until it's set again.
   claim every method except [set_capacity] { @has_same_capacities_as(old self) }
@@ -64,7 +64,7 @@ pub type Pack {
 
   // A precharge ends within 5 s. `tick` counts its ticks, and nothing else sets the count back.
   claim if @switches is :precharging(ticks) { ticks * units.tick_ms < 5_000 }
-  claim every method except [tick] {
+  claim every method except [tick, continue_precharge] {
     if old @switches is :precharging(_) { @switches is :open(_) or @switches == old @switches }
   }
 
@@ -81,7 +81,7 @@ pub type Pack {
 
   // No request moves the capacitor, so opening the switches leaves it where it was. While the main
   // switch stays closed, it follows the pack.
-  claim every method except [tick] {
+  claim every method except [tick, move_charge] {
     if @switches is not :connected(_) { @bus_voltage() == old @bus_voltage() }
   }
 
@@ -260,6 +260,7 @@ pub fn Pack.lose_controller(edit self) {
   @open(:controller_left)
 }
 
+// Every opening of the switches comes through here, for a request or for a fault.
 fn Pack.open(edit self, why: Kind) {
   proved require @switches is not :open(_)
   proved require why is :disconnected | :controller_left | :faulted(_, _)

@@ -38,6 +38,19 @@ fn precharge_current(cells: Cells, capacitor_voltage: Microvolts) -> Milliamps? 
   if cells.all(one => current <= one.precharge_limit()) { current } else { none }
 }
 
+// Ends a precharge that has now run for `ticks`, if it has succeeded or failed.
+fn Pack.continue_precharge(edit self, ticks: Size) {
+  proved require @switches is :precharging(_)
+
+  next = after_precharging(@cells, @capacitor_voltage, ticks)
+  if next is :open(some(fault)) {
+    @open(:faulted(fault, none))
+  } else {
+    @switches = next
+    if next is :connected(_) { @record.add(@ticks, :switch_closed) }
+  }
+}
+
 fn after_precharging(cells: Cells, capacitor_voltage: Microvolts, ticks: Size) -> Switches {
   proved require capacitor_voltage >= 0
 

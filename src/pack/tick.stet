@@ -63,9 +63,28 @@ pub fn Pack.tick(edit self) {
     @bus_voltage() == @voltage()
   }
 
+  // An offence is judged as the tick begins, and the switches by how it ends.
   current = @current()
-  bleeding = @bleeding()
   offence = @offence(current)
+  @move_charge(current)
+  @record_offence(offence)
+
+  has_tripped = @monitor.count_tick(offence is not none)
+  prove has_tripped == old @is_about_to_trip()
+  if has_tripped and offence is some(last) {
+    @trip(last)
+  } else if @switches is not :open(_) and @cells.any(one => one.is_too_hot_or_cold()) {
+    @open(:faulted(:temperature, none))
+  } else if @switches is :precharging(ticks) {
+    @continue_precharge(ticks + 1)
+  }
+}
+
+// Moves the clock on, and passes a tick of the current through the cells and the capacitor.
+fn Pack.move_charge(edit self, current: Milliamps) {
+  proved require current == @current()
+
+  bleeding = @bleeding()
   flow = current * units.tick_ms
 
   // These steps show that the capacitor's sums and each cell's totals can't overflow.
@@ -81,24 +100,6 @@ pub fn Pack.tick(edit self) {
 
   if @switches is not :connected(_) {
     @capacitor_voltage = next_capacitor_voltage(@capacitor_voltage, -current, @bus_leak_milliamps)
-  }
-
-  if offence is some(begun) {
-    if not @monitor.last_tick_offended { @record.add(@ticks, :offence_began(begun)) }
-  } else if @monitor.last_tick_offended and @switches is :connected(_) {
-    @record.add(@ticks, :offence_ended)
-  }
-
-  has_tripped = @monitor.count_tick(offence is not none)
-  prove has_tripped == old @is_about_to_trip()
-  if has_tripped and offence is some(last) {
-    @open(:faulted(:tripped(direction_of(last.requested), @ticks), last))
-  } else if @switches is not :open(_) and @cells.any(one => one.is_too_hot_or_cold()) {
-    @open(:faulted(:temperature, none))
-  } else if @switches is :precharging(ticks) {
-    @switches = after_precharging(@cells, @capacitor_voltage, ticks + 1)
-    if @switches is :connected(_) { @record.add(@ticks, :switch_closed) }
-    if @switches is :open(some(fault)) { @record.add(@ticks, :faulted(fault, none)) }
   }
 }
 

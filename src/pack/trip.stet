@@ -33,6 +33,17 @@ fn Pack.offence(self, current: Milliamps) -> Offence? {
   Offence { requested, limit: u32(current.abs()), cause }
 }
 
+// Records the start or the end of an offence, if this tick differs from the last.
+fn Pack.record_offence(edit self, offence: Offence?) {
+  proved require offence is none or @switches is :connected(_)
+
+  if offence is some(begun) {
+    if not @monitor.last_tick_offended { @record.add(@ticks, :offence_began(begun)) }
+  } else if @monitor.last_tick_offended and @switches is :connected(_) {
+    @record.add(@ticks, :offence_ended)
+  }
+}
+
 fn direction_of(requested: i32) -> Direction {
   if requested > 0 { :charging } else { :discharging }
 }
@@ -88,6 +99,12 @@ pub fn Pack.set_tolerance(edit self, tolerance: Tolerance) { @monitor.set_tolera
 // ## The latch
 
 const latch_ticks = 1_000  // How long a trip lasts before it can be reset.
+
+fn Pack.trip(edit self, offence: Offence) {
+  proved require @switches is :connected(_)
+
+  @open(:faulted(:tripped(direction_of(offence.requested), @ticks), offence))
+}
 
 pub fn Pack.is_tripped(self) -> Bool {
   claim result == (@switches is :open(some(:tripped(_, _))))
