@@ -11,9 +11,12 @@ const precharge_floor_voltage = 2_500_000
 const nanowatts_per_microdegree = 500
 const warming_ticks = 100_000 / units.tick_ms
 
-// No cell is rated for more than this current, or drops more than this voltage in its resistance.
-// Together they bound how warm one can get.
-const max_milliamps = 200_000
+const max_capacity_mah = 100_000
+
+// No cell is rated for more current than the largest one may give.
+pub const max_milliamps = full_rating(max_capacity_mah, :discharging)
+
+// No cell drops more than this in its resistance, which with the current bounds how warm it gets.
 const max_drop = ceiling_voltage - precharge_floor_voltage
 const max_warming = max_milliamps * max_drop / nanowatts_per_microdegree
 
@@ -33,8 +36,6 @@ const bleed_margin = 5_000  // A cell has to be half a percent fuller than the e
 // Unequal cells can be level at only one point, and the top is the useful one. This also keeps a
 // leaking cell from dragging the rest down with it.
 const min_fullness_to_bleed = 800_000
-
-const max_capacity_mah = 100_000
 
 pub type CapacityMah = Int where 1_000 <= it <= max_capacity_mah
 pub type Percent = Int where 0 <= it <= 100
@@ -152,19 +153,27 @@ pub proof fn a_fuller_cell_has_no_lower_voltage(emptier: Fullness, fuller: Fulln
 
 // ## Limits
 
-// The cell is rated to fill in an hour, and to empty in half an hour.
+// A cell is rated to fill in an hour, and to empty in half an hour.
+fn full_rating(capacity_mah: CapacityMah, direction: Direction) -> Milliamps {
+  match direction {
+    :charging => capacity_mah
+    :discharging => 2 * capacity_mah
+  }
+}
+
+// What's left of the full rating at the cell's temperature.
 fn Cell.rated_charge(self) -> Milliamps {
   claim result <= @capacity_mah
   claim if 10_000_000 <= @temperature() <= 40_000_000 { result == @capacity_mah }
 
-  derated(@capacity_mah, @temperature(), charge_window)
+  derated(full_rating(@capacity_mah, :charging), @temperature(), charge_window)
 }
 
 fn Cell.rated_discharge(self) -> Milliamps {
   claim result <= 2 * @capacity_mah
   claim if -10_000_000 <= @temperature() <= 50_000_000 { result == 2 * @capacity_mah }
 
-  derated(2 * @capacity_mah, @temperature(), discharge_window)
+  derated(full_rating(@capacity_mah, :discharging), @temperature(), discharge_window)
 }
 
 fn derated(rating: Size, temperature: Microdegrees, window: Window) -> Milliamps {
@@ -229,13 +238,13 @@ pub fn Cell.reason_for_limit(self, direction: Direction) -> Reason {
   // A mild temperature is never blamed.
   claim result is not :temperature or not (10_000_000 <= @temperature() <= 40_000_000)
 
-  (full, reduced) = match direction {
-    :charging => (Int(@capacity_mah), @rated_charge())
-    :discharging => (2 * @capacity_mah, @rated_discharge())
+  reduced = match direction {
+    :charging => @rated_charge()
+    :discharging => @rated_discharge()
   }
 
   limit = @limit(direction)
-  if limit == full {
+  if limit == full_rating(@capacity_mah, direction) {
     :full_rating
   } else if limit == reduced {
     :temperature

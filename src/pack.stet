@@ -28,9 +28,10 @@ pub type Pack {
   pub readonly record: Record = Record(),
 }
   // These are the ranges that let every state fit a reply. The capacitor's is a full string, and a
-  // tick of the largest precharge current.
+  // tick of the largest precharge current. The totals' is the largest current at every tick.
   claim 0 <= @capacitor_voltage <= (4_200_000 + 84_000) * @cells.size
-  claim @charged >= 0 and @discharged >= 0 and @charged + @discharged <= 2_000_000 * @ticks
+  claim @charged >= 0 and @discharged >= 0
+  claim @charged + @discharged <= cell.max_milliamps * units.tick_ms * @ticks
 
   // **Accounting.** Each cell holds exactly what it began with, plus what came in, less what left.
   claim every one in @cells { one.accounted_charge() == @charged - @discharged }

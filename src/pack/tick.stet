@@ -89,7 +89,7 @@ fn Pack.move_charge(edit self, current: Milliamps) {
 
   // These steps show that the capacitor's sums and each cell's totals can't overflow.
   spec charged = @charged
-  prove -200_000 <= current <= 200_000
+  prove -cell.max_milliamps <= current <= cell.max_milliamps
   for index, edit one in @cells {
     prove one.bled + one.leaked <= one.initial_charge + charged
     one.tick(current, bleeding[index])
