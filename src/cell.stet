@@ -302,7 +302,6 @@ pub fn Cell.tick(edit self, current: Milliamps, is_bleeding: Bool) {
   proved require current.abs() <= max_milliamps
     and current.abs() * @condition.resistance <= max_drop
   proved require if is_bleeding { current >= 0 and @fullness() >= min_fullness_to_bleed }
-  claim @accounted_charge() == old @accounted_charge() + current * units.tick_ms
   claim @is_a_tick_after(old self, current, is_bleeding)
   claim current != 0 or @temperature() <= old @temperature()  // Leaks and bleeds make no heat.
 

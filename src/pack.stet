@@ -197,7 +197,6 @@ pub fn Pack.current(self) -> Milliamps {
 pub fn Pack.voltage(self) -> Microvolts {
   claim never panics
   claim result == @cells.sum(one => one.resting_voltage() + @current() * one.condition.resistance)
-  claim if @current() == 0 { result == @cells.sum(one => one.resting_voltage()) }
 
   current = @current()
   @cells.sum(one => one.voltage(current))
