@@ -238,13 +238,13 @@ pub fn Cell.reason_for_limit(self, direction: Direction) -> Reason {
   // A mild temperature is never blamed.
   claim result is not :temperature or not (10_000_000 <= @temperature() <= 40_000_000)
 
-  reduced = match direction {
-    :charging => @rated_charge()
-    :discharging => @rated_discharge()
+  (full, reduced) = match direction {
+    :charging => (full_rating(@capacity_mah, :charging), @rated_charge())
+    :discharging => (full_rating(@capacity_mah, :discharging), @rated_discharge())
   }
 
   limit = @limit(direction)
-  if limit == full_rating(@capacity_mah, direction) {
+  if limit == full {
     :full_rating
   } else if limit == reduced {
     :temperature
