@@ -36,7 +36,8 @@ pub type Pack {
   // **Accounting.** Each cell holds exactly what it began with, plus what came in, less what left.
   claim every one in @cells { one.accounted_charge() == @charged - @discharged }
 
-  // Only time moves charge, so no request can shift any between the columns of the books.
+  // Only time moves charge, so no request can shift any between the columns of the books. Here and
+  // below, `move_charge` and `continue_precharge` are private steps of `tick`.
   claim every method except [tick, move_charge] { @has_same_books_as(old self) }
 
   // A cell's capacity lasts until it's set again.

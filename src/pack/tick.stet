@@ -84,6 +84,11 @@ pub fn Pack.tick(edit self) {
 fn Pack.move_charge(edit self, current: Milliamps) {
   proved require current == @current()
 
+  // `tick` claims this too. It's stated here because that proof is then much quicker.
+  claim @ticks == old @ticks + 1
+    and @charged == old @charged + max(current, 0) * units.tick_ms
+    and @discharged == old @discharged + max(-current, 0) * units.tick_ms
+
   bleeding = @bleeding()
   flow = current * units.tick_ms
 
