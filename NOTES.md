@@ -22,7 +22,6 @@
 ### Cells
 - The cell nearest its ceiling is the one that would reach it at the lowest current. That's the fullest, unless another has enough extra resistance, in which case the limit is lower still.
 - A cell's initial charge never changes, so a worn cell's may be more than it can now hold.
-- A larger capacity makes a cell emptier, and may leave it resting under its floor. The discharge limit is then 0.
 - A leak drains a cell whatever the switches do, even under its floor. Neither a leak nor a bleed heats a cell or changes its voltage, except through the charge that's lost.
 
 ### The precharge and the capacitor
@@ -32,7 +31,7 @@
 
 ### Requests
 - A request for more than the limit is never refused, since the limits move between a poll and the next request.
-- Asking to connect again, as the controller, changes nothing. Nor does a disconnect while the switches are open, so a fault stays on show until the next connect, or for a trip until a reset. A reset leaves any other fault on show.
+- Asking to connect again, as the controller, changes nothing. Nor does a disconnect while the switches are open, so a fault stays on show until the next connect, or for a trip until a reset.
 - Setting the grace and margin zeroes the count even if they're the same as before. It doesn't end an offence, so one that goes on gets no second event of kind 7.
 - A tick counts as connected if the main switch is closed as it begins. So an offence that ends because the switches opened gets no event of kind 8.
 

@@ -1,66 +1,85 @@
 # Battery Pack Manager
 
-A TCP server that simulates a battery pack of unequal cells, for inverter firmware to talk to. The pack precharges the inverter's capacitor before it closes its main switch, publishes current limits taken from its weakest cell, and bleeds its fullest cells. It trips on firmware that ignores the limits, and records why. A caller can also make a cell fail or wear it down, to see what the firmware does.
+This TCP server simulates a battery pack, so that you can test an inverter's firmware without a real one. The pack is a string of unequal cells. It tells the firmware how much current it may draw or supply, going by the weakest cell. If the firmware keeps asking for more, the pack *trips*: it opens its switches, and records why. You can make a cell fail or wear it down, to see what the firmware does.
+
+Connecting the pack begins with a *precharge*. An inverter has a large capacitor, which would take a huge current if the main switch closed while it was empty. So the pack first fills it gently through a resistor, and closes the main switch only when the voltages on its two sides are close.
+
+The pack's rules on the precharge, the limits, the trip and each cell's charge are [proved](#whats-proved). The handling of connections, the pace of time and the numbers in the cells' model are [only tested](#whats-only-tested).
+
+## Running it
+Build the server and start it. With `--speed 0`, time moves only when a caller advances it, in *ticks* of 10 ms, so a run repeats exactly.
 
     stet build
-    tmp/main --listen 127.0.0.1:9000
+    tmp/main --listen 127.0.0.1:9000 --speed 0
 
-| Option | Default | |
-|-|-|-|
-| `--cells` | 16 | How many cells are in the string, from 1 to 255 |
-| `--charge` | 50 | How full they start, in percent, give or take 3. Under 4, a cell may start empty, and the pack then can't connect |
-| `--seed` | 1 | Picks each cell's capacity (18 to 22 Ah), resistance (4 to 8 mΩ) and ambient temperature (20 to 30 °C) |
-| `--speed` | 1 | Simulated seconds for each real one, up to 1000. At 0, time moves only by `advance`, so a run repeats exactly |
-
-Nothing is saved and there's no sign-in, so listen only where every caller is trusted.
-
-This Python connects, asks for too much, and then wears one cell down and makes another fail:
+Then run this with Python 3 in another terminal. It connects the pack, draws 30 A, makes cell 3 fail, and reads why the pack tripped.
 
 ```python
-import socket, struct, time
+import socket, struct
 
 pack = socket.create_connection(("127.0.0.1", 9000)).makefile("rwb")
 
-def call(what, layout, *fields):
+CONNECT, REQUEST_CURRENT, READ_RECORD, ADVANCE, SET_CONDITION = 0x03, 0x05, 0x08, 0x10, 0x11
+SWITCHES = ["open", "precharging", "connected"]
+KINDS = {1: "precharge began", 2: "main switch closed", 5: "fault", 7: "offence began"}
+REASONS = {1: "rating", 2: "temperature", 3: "voltage or charge"}
+
+def call(layout, *fields):
     request = struct.pack(">" + layout, *fields)
     pack.write(struct.pack(">H", len(request)) + request)
     pack.flush()
     reply = pack.read(int.from_bytes(pack.read(2), "big"))
     assert reply[0] == 0, f"refused with code {reply[0]}"
-    volts, bus, current = struct.unpack_from(">IIi", reply, 11)
-    print(f"{what:12} pack {volts / 1e6:5.2f} V  bus {bus / 1e6:5.2f} V  {current / 1e3:7.3f} A")
     return reply
 
-while call("connect", "B", 0x03)[1] != 2:
-    time.sleep(0.5)
-call("draw 10 A", "Bi", 0x05, -10_000)
-call("draw 500 A", "Bi", 0x05, -500_000)
-call("cell 5 wears", "BBI", 0x14, 5, 14_000)
-call("cell 3 fails", "BBHbH", 0x11, 3, 400, 25, 0)
-call("disconnect", "B", 0x04)
+def show(step, status):
+    switches, fault, _, _, _, current, _, _, limit = struct.unpack_from(">BBQIIiiII", status, 1)
+    print(f"{step:13}{SWITCHES[switches]:12} fault {fault} {current:7} mA, may draw {limit}")
+
+show("connect", call("B", CONNECT))
+show("wait 3 s", call("BH", ADVANCE, 300))
+show("draw 30 A", call("Bi", REQUEST_CURRENT, -30_000))
+show("cell 3 fails", call("BBHbH", SET_CONDITION, 3, 400, 25, 0))  # 400 mΩ, 25 °C and no leak
+show("wait 2 s", call("BH", ADVANCE, 200))
+
+events = struct.iter_unpack(">QQBBiIBB", call("BQ", READ_RECORD, 0)[52:])
+for _, tick, kind, _, requested, limit, cell, reason in events:
+    print(f"tick {tick:3}: {KINDS[kind]}")
+    if reason:
+        print(f"  asked for {requested} mA, but cell {cell}'s {REASONS[reason]} allowed {limit}")
 ```
 
-A tester can go on to provoke a trip, and read its cause from the record:
+On a fresh server, it prints this:
 
-```python
-call("connect", "B", 0x03)
-call("wait 3 s", "BH", 0x10, 300)
-call("draw 30 A", "Bi", 0x05, -30_000)
-call("wait 2 s", "BH", 0x10, 200)
-
-events = struct.iter_unpack(">QQBBiIBB", call("read events", "BQ", 0x08, 0)[52:])
-for number, ticks, kind, fault, requested, limit, cell, reason in events:
-    if kind == 5:
-        print(f"fault {fault}: asked for {requested} mA, limit {limit}, cell {cell}, reason {reason}")
-
-call("wait 10 s", "BH", 0x10, 1_000)
-call("reset", "B", 0x06)
+```text
+connect      precharging  fault 0   -1215 mA, may draw 0
+wait 3 s     connected    fault 0       0 mA, may draw 36642
+draw 30 A    connected    fault 0  -30000 mA, may draw 36642
+cell 3 fails connected    fault 0   -2049 mA, may draw 2049
+wait 2 s     open         fault 5       0 mA, may draw 0
+tick   0: precharge began
+tick 257: main switch closed
+tick 301: offence began
+  asked for -30000 mA, but cell 3's voltage or charge allowed 2049
+tick 500: fault
+  asked for -30000 mA, but cell 3's voltage or charge allowed 2049
 ```
 
-That prints `fault 5: asked for -30000 mA, limit 2049, cell 3, reason 3`. The pack tripped while discharging, since the failing cell's voltage allowed only 2 A.
+The failing cell cut the limit from 36.6 A to 2 A, and the pack held the current to that at once. The script went on asking for 30 A, which is an *offence*. After 200 ticks of that, the pack tripped with fault 5, which means that it was discharging. To run the script again, restart the server.
+
+`--listen` is required, and the other options have defaults:
+
+| Option | Default | Meaning |
+|-|-|-|
+| `--cells` | 16 | The string has this many cells, from 1 to 255. |
+| `--charge` | 50 | The cells start this full, in percent, give or take 3. Under 4, a cell may start empty, and the pack then can't connect. |
+| `--seed` | 1 | This picks each cell's capacity (18 to 22 Ah), resistance (4 to 8 mΩ) and ambient temperature (20 to 30 °C). |
+| `--speed` | 1 | This many simulated seconds pass for each real one, from 0 to 1000. |
+
+A bad option ends the program with exit code 2, and a port that's in use with exit code 1. Nothing is saved and there's no sign-in, so listen only where every caller is trusted.
 
 ## How the pack behaves
-Time moves in ticks of 10 ms. A positive current charges the cells. A cell rests at 2.8 V when it's empty and 4.2 V when it's full, and its resistance adds to that under current and warms it.
+A positive current charges the cells. A cell rests at 2.8 V when it's empty and 4.2 V when it's full, and its resistance adds to that under current and warms it.
 
 - **Precharge.** The 10 mF capacitor fills through 50 Ω, in about 2.6 s. The main switch closes when the capacitor is within 20 mV per cell of the string's resting voltage. The pack gives up after 5 s, or if a cell can't supply the current.
 - **Limits.** Each is the lowest of the cells' own, and is 0 unless the main switch is closed. The current that flows is the requested one, held to the limits at every tick.
@@ -77,7 +96,7 @@ Time moves in ticks of 10 ms. A positive current charges the cells. A cell rests
 - **The latch.** After a trip nobody controls the pack, and nobody can connect it. Only a reset clears the fault, once 1,000 ticks have passed, and it leaves the switches open. With no trip on show, a reset succeeds and changes nothing.
 - **The record.** The pack keeps its latest 1,000 events, numbered from 1 without gaps. Reading removes nothing, and a request that changes nothing records nothing.
 - **Balancing.** A cell is bled at 100 mA while it's at least 80% full, over half a percent fuller than the emptiest, and between 0 and 50 °C, unless the pack is discharging.
-- **Wear.** Anyone may set a cell's capacity, down or up, whatever the switches are doing. The cell keeps its charge, so a smaller cell is a fuller one, and its voltage, the limits, the current and the balancing follow at once. A capacity with no room for that charge is refused, so discharge a cell first to wear it further. The least that fits is its charge in µC over 3,600,000, rounded up.
+- **Wear.** Anyone may set a cell's capacity, down or up, whatever the switches are doing. The cell keeps its charge, so a smaller cell is a fuller one, and its voltage, the limits, the current and the balancing follow at once. A larger cell is an emptier one, and if it then rests under 3 V, the discharge limit is 0. A capacity with no room for that charge is refused, so discharge a cell first to wear it further. The least that fits is its charge in µC over 3,600,000, rounded up.
 
 ## How callers are served
 - **Control.** The caller who starts the precharge is the *controller* until the switches open, and only it may request a current. The switches open when its connection ends.

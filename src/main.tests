@@ -93,6 +93,22 @@ test "a caller makes one cell fail, and the inverter sees the limits fall" with 
   })
 }
 
+test "README.md's example trips the pack, and the record blames the failing cell" with scenarios {
+  with_server([], () => {
+    expect connect("a") is Status { switches: :precharging, current: -1_215, .. }
+    expect advance("a", 300) is Status { switches: :connected, discharge_limit: 36_642, .. }
+    expect request_current("a", -30_000).current == -30_000
+    expect set_condition("a", 3, milliohms: 400).current == -2_049
+    expect advance("a", 200) is Status { switches: :open, fault: 5, .. }
+    expect read_events("a", 0) == [
+      Event { number: 1, ticks: 0, kind: 1 },
+      Event { number: 2, ticks: 257, kind: 2 },
+      Event { number: 3, ticks: 301, kind: 7, offence: (-30_000, 2_049, 3, 3) },
+      Event { number: 4, ticks: 500, kind: 5, fault: 5, offence: (-30_000, 2_049, 3, 3) },
+    ]
+  })
+}
+
 test "a failed precharge says why" with scenarios {
   (failure, fault) =
     each((requests.set_bus_leak(256), 1), (requests.set_condition(0, milliohms: 65_535), 2))
