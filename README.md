@@ -197,64 +197,100 @@ For kind 7 and a trip, the last four fields are as that tick began. Otherwise th
 | 8 | A connected tick didn't offend, and the one before did |
 
 ## What's proved
-These hold for any cells, requests and injected failures. A *command* is any request but a read or an advance, and a *session* is the server's side of one caller's connection.
+`stet prove` shows that these hold for any cells, requests and injected failures. A *command* is any request but a read or an advance, and a *session* is the server's side of one caller's connection.
 
-**Precharge**
-- The main switch closes only from a precharge, with the capacitor within 20 mV per cell of the string's resting voltage, and the current is then 0. It closes at the first tick that ends with them that close, unless a cell is too hot or cold. A precharge that doesn't close it gives up within 5 s, and says why.
-- Those are the voltages that a caller is shown. Until the switch closes, the inverter's side is the capacitor, and the pack's side is the resting voltage less the cells' sag under the precharge. A poll sees only the ends of ticks, so the last one before the switch closes may show a wider gap, which the last tick then closes.
-- A precharge takes just what Ohm's law lets through the resistor and the cells, rounded up to a milliamp, or nothing if a cell can't supply that. It's never over 84 mA times the number of cells, even into a short.
-- Until the switch closes, the capacitor holds what the cells gave it, less its leak and drain. No request moves it. When the main switch opens, for a request or a fault, it's left at the pack's voltage under the load that it had.
+### The precharge
+| Subject | What's proved |
+|-|-|
+| Closing | The main switch closes only from a precharge, with the capacitor within 20 mV per cell of the string's resting voltage. The current is then 0. |
+| When it closes | It closes at the first tick that ends with them that close, unless a cell is too hot or cold. |
+| Giving up | A precharge that doesn't close it gives up within 5 s, and says why. |
+| The voltages on show | Until the switch closes, the inverter's side is the capacitor. The pack's side is the resting voltage, less the cells' sag under the precharge. |
+| The current | A precharge takes just what Ohm's law lets through the resistor and the cells, rounded up to a milliamp, or nothing if a cell can't supply that. |
+| A short | That's never over 84 mA times the number of cells, even into a short. |
+| The capacitor | Until the switch closes, it holds what the cells gave it, less its leak and drain. No request moves it. |
+| Opening | When the main switch opens, for a request or a fault, the capacitor is left at the pack's voltage under the load that it had. |
 
-**Limits**
-- While connected, each limit is the lowest of the cells' own. A cell's own is the largest current that keeps it within its rating, its voltage bound, and full and empty, or 0 if none does. Both limits are 0 while the main switch is open, and one full cell makes the charge limit 0.
-- A rating is never above its full figure in the table, and reaches it at the temperatures given there.
-- While connected, the current is the requested one held to those limits. While the switches are open, it's 0.
-- No cell goes over 4.2 V. The inverter pulls none under 3 V, and a precharge none under 2.5 V. A leak or a larger capacity can still leave one under 3 V.
-- No cell is charged at or beyond 0 or 50 °C. While one is at or beyond −20 or 60 °C, no current flows, and the switches open if it's still there as a tick ends.
+A poll sees only the ends of ticks. So the last one before the switch closes may show a wider gap, which the last tick then closes.
 
-**The trip**
-- A tick trips the pack exactly when it brings the count to a grace above 0, with the fault for its request's direction, whatever the temperature. A tick whose request is within the limits never does.
-- The count moves as described above. Only a tick, setting the grace and margin, or opening the switches changes it, and only 0x13 changes those two.
-- After a trip, the switches stay open, the fault stays on show and no charge passes through them, whatever is asked and however long it lasts, until a reset. A reset clears it exactly when 1,000 ticks have passed, and does nothing if there's no trip.
-- Each limit's cell and reason are the ones described above.
+### The limits
+| Subject | What's proved |
+|-|-|
+| The pack's limits | While connected, each is the lowest of the cells' own. Both are 0 while the main switch is open. |
+| A cell's own | It's the largest current that keeps the cell within its rating, its voltage bound, and full and empty, or 0 if none does. |
+| A full cell | One full cell makes the charge limit 0. |
+| Ratings | A rating is never above its full figure, and reaches it at the temperatures given [above](#how-the-pack-behaves). |
+| The current | While connected, it's the requested one held to the limits. While the switches are open, it's 0. |
+| Voltage | No cell goes over 4.2 V. The inverter pulls none under 3 V, and a precharge none under 2.5 V. A leak or a larger capacity can still leave one under 3 V. |
+| Temperature | No cell is charged at or beyond 0 or 50 °C. While one is at or beyond −20 or 60 °C, no current flows, and the switches open if it's still there as a tick ends. |
+| Causes | Each limit's cell and reason are the ones described for 0x07. |
 
-**The record**
-- Each change of the switches, reset of a trip, and start or end of an offence adds one event, in order, with its true tick, kind, fault and cause. Nothing else adds one. That's proved of each command, each ending of a session and each tick, and an advance of any length only adds to the record.
-- No event ever changes or gets another number. A read gives exactly the first 100, or all, of the latest 1,000 that have at least the number asked for.
+### The trip
+| Subject | What's proved |
+|-|-|
+| Tripping | A tick trips the pack exactly when it brings the count to a grace above 0. The fault is for its request's direction, whatever the temperature. |
+| Obedient firmware | A tick whose request is within the limits never trips the pack. |
+| The count | It moves as described above. Only a tick, setting the grace and margin, or opening the switches changes it, and only 0x13 changes those two. |
+| The latch | From a trip until a reset, the switches stay open, the fault stays on show and no charge passes through them, whatever is asked and however long it lasts. |
+| A reset | It clears a trip exactly when 1,000 ticks have passed, and does nothing if there's no trip. |
 
-**Charge**
-- For every cell, `charge = initial + charged − discharged − bled − leaked`, to the microcoulomb.
-- Only time moves charge. Each tick moves exactly 10 ms of the current that was on show, of 100 mA from each cell that was shown as bleeding, and of the leak that each cell was given, until it's empty.
-- A cell is bled exactly when it's at least 80% full, over half a percent fuller than another, and between 0 and 50 °C, and the pack isn't discharging.
+### The record
+| Subject | What's proved |
+|-|-|
+| New events | Each change of the switches, reset of a trip, and start or end of an offence adds one event, in order, with its true tick, kind, fault and cause. Nothing else adds one. That's proved of each command, each ending of a session and each tick. |
+| Old events | No event ever changes or gets another number. An advance of any length only adds to the record. |
+| Reading | A read gives exactly the first 100, or all, of the latest 1,000 that have at least the number asked for. |
 
-**Wear**
-- A command to set a capacity that's in range succeeds exactly when the cell exists and its charge fits, from anyone and at any time. No cell is ever more than full.
-- Each cell has the last capacity that was accepted for it, or else the one that it began with. No other command, tick or ending of a session changes it.
-- A cell's ratings, and how full it is, go by the capacity that it has now. That its voltage follows is only tested.
-- Setting a capacity takes no time, moves no charge and records no event. It leaves the switches, the fault, the requested current and the count alone, and every cell's condition and temperature.
+### Charge
+| Subject | What's proved |
+|-|-|
+| The books | For every cell, `charge = initial + charged − discharged − bled − leaked`, to the microcoulomb. |
+| A tick | Only time moves charge. Each tick moves exactly 10 ms of the current that was on show, of 100 mA from each cell that was shown as bleeding, and of the leak that each cell was given, until it's empty. |
+| Balancing | A cell is bled exactly when it's at least 80% full, over half a percent fuller than another, and between 0 and 50 °C, and the pack isn't discharging. |
 
-**Control**
-- A free pack goes to whoever asks for it unless a trip is on show, nobody else takes control until the switches have opened, and no two sessions get the same identity.
-- Only the controller sets the requested current, and its request is always accepted while connected. That current is 0 each time the main switch closes.
-- Anyone's disconnect opens the switches, and so does ending the controller's session. Ending another session changes nothing, and nor does a refused command.
+### Wear and failures
+| Subject | What's proved |
+|-|-|
+| Setting a capacity | A command to set one that's in range succeeds exactly when the cell exists and its charge fits, from anyone and at any time. No cell is ever more than full. |
+| Keeping it | Each cell has the last capacity that was accepted for it, or else the one that it began with. No other command, tick or ending of a session changes it. |
+| What follows it | A cell's ratings, and how full it is, go by the capacity that it has now. That its voltage follows is only tested. |
+| What doesn't | Setting a capacity takes no time, moves no charge and records no event. It leaves the switches, the fault, the requested current and the count alone, and every cell's condition and temperature. |
+| Failures | A cell's condition and the inverter's leak are set just as the request says. No other command, tick or ending of a session changes them. |
 
-**The wire**
-- A request that's accepted is read as the table lays it out. Each field of a status, a cell's reading, a reply to 0x07 or an event is the pack's own number, at the offset given.
-- An opening whose first frame has a size of 16 or less, as every request's does, is taken for HTTP, TLS or STUN exactly when its fifth to eighth bytes are `21 12 a4 42`.
-- A cell's condition and the inverter's leak are set just as the request says, and no other command, tick or ending of a session changes them.
-- Parsing a request, applying a command, ending a session and writing those replies never overflow or panic. Nor does a tick, for the first thousand years of simulated time. The one exception is running out of event numbers, after 2⁶³ events.
+### Control
+| Subject | What's proved |
+|-|-|
+| Taking control | A free pack goes to whoever asks for it, unless a trip is on show. Nobody else takes control until the switches have opened. |
+| Identity | No two sessions get the same identity. |
+| The requested current | Only the controller sets it, and its request is always accepted while connected. It's 0 each time the main switch closes. |
+| Opening the switches | Anyone's disconnect opens them, and so does ending the controller's session. |
+| No effect | Ending another session changes nothing, and nor does a refused command. |
+
+### The wire
+| Subject | What's proved |
+|-|-|
+| Requests | A request that's accepted is read as the protocol's table lays it out. |
+| Replies | Each field of a status, a cell's reading, a reply to 0x07 or an event is the pack's own number, at the offset given. |
+| Other protocols | If a connection's first frame has a size of 16 or less, as every request's does, it's taken for HTTP, TLS or STUN exactly when the fifth to eighth bytes that have arrived are `21 12 a4 42`. |
+| Panics | Parsing a request, applying a command, ending a session and writing those replies never overflow or panic. Nor does a tick, for the first thousand years of simulated time. The one exception is running out of event numbers, after 2⁶³ events. |
 
 ## What's only tested
-The proofs stop at the functions that parse a request, change the pack and write a reply. These are only tested:
-- What joins those to the sockets: framing, giving each request to the right function with its own session's identity, that a closed, reset or silent connection ends its session, callers who act at once or in a crowd, and a shutdown.
-- What becomes of a piped run, a TCP reset and a hang-up.
-- That real HTTP, TLS and STUN are recognized, and that a connection's opening, and nothing later, is judged before any request is carried out.
-- That no valid request is taken for a malformed or out-of-range one.
-- The refusals' codes, and what a full server does.
-- That a new pack has a grace of 200, a margin of 1,000 and an empty record.
-- That an advance runs just the ticks that were asked for and does nothing else, so one long advance leaves the same record as several short ones.
-- The pace of time, and that the options build the cells that they describe.
-- That a healthy precharge succeeds, in about 2.6 s, and that balancing does level the cells.
-- The numbers in the model: how a cell's resting voltage follows its charge and capacity, the ratings' slopes, and the warming. The proofs take a cell's resting voltage and temperature as the model gives them.
+The proofs stop at the functions that parse a request, change the pack and write a reply. `stet test --scripts` tests the rest:
+- **Connections.** Requests are framed, and each goes to the right function with its own session's identity. A closed, reset or silent connection ends its session.
+- **Callers.** Piped runs, TCP resets, hang-ups and a full server are handled as [described above](#how-callers-are-served). Callers who act at once or in a crowd are served, and the server shuts down cleanly.
+- **Other protocols.** Real HTTP, TLS and STUN are recognized. A connection's opening, and nothing later, is judged before any request is carried out.
+- **Refusals.** Each has the code in the table, and no valid request is taken for a malformed or out-of-range one.
+- **A new pack.** The options build the cells that they describe. The grace is 200, the margin is 1,000 and the record is empty.
+- **Time.** It keeps the pace that `--speed` gives. An advance runs just the ticks that were asked for and does nothing else, so one long advance leaves the same record as several short ones.
+- **Progress.** A healthy precharge succeeds, in about 2.6 s, and balancing does level the cells.
+- **The cells' model.** The proofs take a cell's resting voltage and temperature as the model gives them. How that voltage follows the charge and capacity is only tested, and so are the ratings' slopes and the warming.
 
 Any other arithmetic is checked for overflow at run time.
+
+## Finding your way in the code
+A request passes through these files in src/, in this order:
+1. talk.stet reads a connection's frames, and protocol.stet turns them into requests.
+2. state.stet decides whether this caller may make the change.
+3. pack.stet and its parts in pack/ hold the pack's rules, and cell.stet has the model of one cell. pack/tick.stet is a good place to start.
+
+NOTES.md has the rules that must always hold, and the smaller ones that this page leaves out.
