@@ -271,7 +271,7 @@ A poll sees only the ends of ticks. So the last one before the switch closes may
 |-|-|
 | Requests | A request that's accepted is read as the protocol's table lays it out. |
 | Replies | Each field of a status, a cell's reading, a reply to 0x07 or an event is the pack's own number, at the offset given. |
-| Other protocols | If a connection's first frame has a size of 16 or less, as every request's does, it's taken for HTTP, TLS or STUN exactly when the fifth to eighth bytes that have arrived are `21 12 a4 42`. |
+| Other protocols | An opening whose first frame has a size of 16 or less, as every request's does, is taken for HTTP, TLS or STUN exactly when its fifth to eighth bytes are `21 12 a4 42`. |
 | Panics | Parsing a request, applying a command, ending a session and writing those replies never overflow or panic. Nor does a tick, for the first thousand years of simulated time. The one exception is running out of event numbers, after 2⁶³ events. |
 
 ## What's only tested
